@@ -28,12 +28,35 @@ pub fn HashTable.insert(edit self, key: u64, take value: V) {
   @size += 1
 }
 
+// Takes a key's value out. Later keys move back into the gap, so there are no tombstones to slow a
+// lookup, however many keys have come and gone.
+pub fn HashTable.remove(edit self, key: u64) -> V? {
+  var gap = try @find(key)
+  value = @slots[gap].value.take()
+  var at = @next(gap)
+  while @slots[at].value is not none {
+    // A key may move back as far as its home, but no further.
+    if @distance(gap, at) <= @distance(@home(@slots[at].key), at) {
+      @slots.swap(gap, at)
+      gap = at
+    }
+
+    at = @next(at)
+  }
+
+  @size -= 1
+  value
+}
+
 // The slot where the search for a key starts.
 fn HashTable.home(self, key: u64) -> Size {
   Int(siphash.siphash13(@secret, key, []) & u64(@slots.size - 1))
 }
 
 fn HashTable.next(self, at: Size) -> Size { (at + 1) & (@slots.size - 1) }
+
+// How many steps forward lead from one slot to another, going around the end if need be.
+fn HashTable.distance(self, start: Size, end: Size) -> Size { (end - start) & (@slots.size - 1) }
 
 fn HashTable.find(self, key: u64) -> Size? {
   var at = @home(key)

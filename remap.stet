@@ -41,6 +41,9 @@ pub fn Table.add(edit self, message: Message, target: Target) fails DuplicateEnt
   @entries.insert(message.key(), target)
 }
 
+// Removes a message's entry and returns it, or returns none if there isn't one.
+pub fn Table.remove(edit self, message: Message) -> Target? { @entries.remove(message.key()) }
+
 // Returns a message's entry as it is now. Finding none doesn't count as a fault.
 pub fn Table.lookup(self, message: Message) -> Target? {
   claim never allocates

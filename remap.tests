@@ -65,3 +65,13 @@ test "a second entry for a message is refused, and the first one stays" {
 }
 
 expect "{DuplicateEntry { message: disk }}" == "device 256 already has an entry for data 1"
+
+test "a message whose entry was removed is a fault" {
+  with_table((edit irqs) => {
+    irqs.add(disk, first)
+    irqs.add(network, second)
+    expect irqs.remove(disk) is not none and irqs.remove(disk) is none
+    expect irqs.ring(disk) == (:fault, []) and irqs.ring(network) == (:delivered, [second])
+    expect irqs.size() == 1 and irqs.faults == 1
+  })
+}
