@@ -48,6 +48,18 @@ pub fn HashTable.remove(edit self, key: u64) -> V? {
   value
 }
 
+// Ends the table. The values come in an order that depends on the secret.
+pub fn HashTable.into_values(take self) -> List<V> {
+  HashTable { slots, .. } = take self
+  var values = List<V>()
+  for slot in take slots {
+    Slot { value, .. } = take slot
+    if take value is some(found) { values.push(found) }
+  }
+
+  values
+}
+
 // The slot where the search for a key starts.
 fn HashTable.home(self, key: u64) -> Size {
   Int(siphash.siphash13(@secret, key, []) & u64(@slots.size - 1))
@@ -74,10 +86,7 @@ fn HashTable.place(edit self, key: u64, take value: V) {
   var at = @home(key)
   while @slots[at].value is not none { at = @next(at) }
   Slot { value: vacancy, .. } = replace(edit @slots[at], Slot { key, value })
-  match take vacancy {
-    none => {}
-    some(_) => panic("the slot was vacant")
-  }
+  if take vacancy is not none { panic("the search for a vacant slot ended at a full one") }
 }
 
 fn HashTable.rehash(edit self, capacity: Size) {

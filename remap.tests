@@ -11,9 +11,21 @@ fn Table.ring(edit self, message: Message) -> (Outcome, List<Target>) {
   (outcome, delivered)
 }
 
+// Unmasks an entry, and returns all that it delivered.
+fn Table.release(edit self, message: Message) -> List<Target> {
+  var delivered = List<Target>()
+  @unmask(message, target => delivered.push(target))
+  delivered
+}
+
 fn with_table<E>(body: fn(edit Table) fails E) fails E {
   var irqs = Table.new(secret)
-  body(edit irqs)
+  body(edit irqs) catch e {
+    _ = irqs.close()
+    fail e
+  }
+
+  _ = irqs.close()
 }
 
 test "two devices that write the same data each reach their own target" {
@@ -74,4 +86,73 @@ test "a message whose entry was removed is a fault" {
     expect irqs.ring(disk) == (:fault, []) and irqs.ring(network) == (:delivered, [second])
     expect irqs.size() == 1 and irqs.faults == 1
   })
+}
+
+test "unmasking delivers once, however many messages arrived" {
+  count = each(0, 1, 2, 300)
+  with_table((edit irqs) => {
+    irqs.add(disk, first)
+    irqs.mask(disk)
+    for _ in 0..count { expect irqs.ring(disk) == (:held, []) }
+    expect irqs.release(disk) == if count == 0 { [] } else { [first] }
+    expect irqs.release(disk) == []
+    expect irqs.ring(disk) == (:delivered, [first]) and irqs.faults == 0
+  })
+}
+
+test "masking an entry again keeps its pending message" {
+  with_table((edit irqs) => {
+    irqs.add(disk, first, is_masked: true)
+    expect irqs.lookup(disk) == Entry { target: first, status: :masked }
+    expect irqs.ring(disk) == (:held, [])
+    irqs.mask(disk)
+    expect irqs.lookup(disk) == Entry { target: first, status: :pending }
+    expect irqs.release(disk) == [first]
+    expect irqs.lookup(disk) == Entry { target: first, status: :unmasked }
+  })
+}
+
+test "a pending message goes with its entry, and doesn't come back with a new one" {
+  with_table((edit irqs) => {
+    irqs.add(disk, first, is_masked: true)
+    expect irqs.ring(disk) == (:held, [])
+    expect irqs.remove(disk) == Entry { target: first, status: :pending }
+    expect irqs.release(disk) fails NoEntry { message: disk }
+    irqs.add(disk, second, is_masked: true)
+    expect irqs.release(disk) == []
+  })
+}
+
+test "masking or unmasking a message with no entry is refused, and isn't a fault" {
+  with_table((edit irqs) => {
+    expect irqs.mask(disk) fails NoEntry { message: disk }
+    expect irqs.release(disk) fails NoEntry { message: disk }
+    expect irqs.size() == 0 and irqs.faults == 0
+  })
+}
+
+expect "{NoEntry { message: disk }}" == "device 256 has no entry for data 1"
+
+test "pending messages outlast the table's growth and their neighbors' removal" {
+  messages = List.filled_by(1000, n => Message { device: 1, data: u32(n) })
+  with_table((edit irqs) => {
+    for message in messages {
+      irqs.add(message, echo(message), is_masked: true)
+      expect irqs.ring(message) == (:held, [])
+    }
+
+    for message in messages[..500] { expect irqs.remove(message)?.status == :pending }
+    for message in messages[500..] { expect irqs.release(message) == [echo(message)] }
+  })
+}
+
+test "closing a table counts the pending messages that it drops" {
+  var irqs = Table.new(secret)
+  for data in 0..5 {
+    message = Message { device: 1, data: u32(data) }
+    irqs.add(message, first, is_masked: data > 0) catch e { panic("{e}") }
+    if data < 4 { _ = irqs.ring(message) }
+  }
+
+  expect irqs.close() == 3
 }
