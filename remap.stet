@@ -130,6 +130,15 @@ pub fn Table.unmask(edit self, message: Message, inject: fn(Target)) fails NoEnt
   if take owed is some(pending) { pending.deliver(stored.target, inject) }
 }
 
+// Changes where an entry's messages go, including one that's pending. It keeps its mask.
+pub fn Table.retarget(edit self, message: Message, target: Target) fails NoEntry {
+  claim never allocates
+  claim never frees
+
+  edit stored = @entries.get(message.key()) else fail NoEntry { message }
+  stored.target = target
+}
+
 fn StoredEntry.snapshot(self) -> Entry {
   status: Status = if @pending is not none {
     :pending

@@ -156,3 +156,15 @@ test "closing a table counts the pending messages that it drops" {
 
   expect irqs.close() == 3
 }
+
+test "a pending message goes to the target that its entry has when it's unmasked" {
+  with_table((edit irqs) => {
+    irqs.add(disk, first, is_masked: true)
+    expect irqs.ring(disk) == (:held, [])
+    irqs.retarget(disk, second)
+    expect irqs.release(disk) == [second]
+    irqs.retarget(disk, first)
+    expect irqs.ring(disk) == (:delivered, [first])
+    expect irqs.retarget(network, first) fails NoEntry { message: network }
+  })
+}
