@@ -1,0 +1,130 @@
+// Compares the table with a plain version that's written from the spec's words.
+import random
+import remap { Entry, Message, Outcome, Status, Table, Target }
+
+// It counts every message that arrives while it's masked, where the table keeps only one.
+data PlainEntry { message: Message, target: Target, is_masked: Bool, arrivals: Int = 0 }
+
+data PlainTable { entries: List<PlainEntry> = [], faults: Int = 0, delivered: List<Target> = [] }
+
+type Action = add(Target, Bool) | remove | receive | mask | unmask | retarget(Target)
+type Answer = done | duplicate | no_entry | removed(Entry?) | received(Outcome)
+
+fn PlainTable.lookup(self, message: Message) -> Entry? {
+  entry = try @entries.first_where(entry => entry.message == message)
+  status: Status = match (entry.is_masked, entry.arrivals) {
+    (false, _) => :unmasked
+    (true, 0) => :masked
+    (true, _) => :pending
+  }
+
+  Entry { target: entry.target, status }
+}
+
+fn PlainTable.apply(edit self, message: Message, action: Action) -> Answer {
+  at = @entries.find_where(entry => entry.message == message)
+    else return @apply_without_entry(message, action)
+
+  match action {
+    :add(_, _) => return :duplicate
+    :remove => {
+      entry = @lookup(message)
+      @entries.remove(at)
+      return :removed(entry)
+    }
+    :receive if @entries[at].is_masked => {
+      @entries[at].arrivals += 1
+      return :received(:held)
+    }
+    :receive => {
+      @delivered.push(@entries[at].target)
+      return :received(:delivered)
+    }
+    :mask => @entries[at].is_masked = true
+    :unmask => {
+      if @entries[at].arrivals > 0 { @delivered.push(@entries[at].target) }
+      @entries[at].is_masked = false
+      @entries[at].arrivals = 0
+    }
+    :retarget(target) => @entries[at].target = target
+  }
+
+  :done
+}
+
+fn PlainTable.apply_without_entry(edit self, message: Message, action: Action) -> Answer {
+  match action {
+    :add(target, is_masked) => {
+      @entries.push(PlainEntry { message, target, is_masked })
+      :done
+    }
+    :remove => :removed(none)
+    :receive => {
+      @faults += 1
+      :received(:fault)
+    }
+    :mask | :unmask | :retarget(_) => :no_entry
+  }
+}
+
+fn apply(
+  edit irqs: Table,
+  message: Message,
+  action: Action,
+  edit delivered: List<Target>,
+) -> Answer {
+  match action {
+    :add(target, is_masked) => irqs.add(message, target, is_masked) catch _ { return :duplicate }
+    :remove => return :removed(irqs.remove(message))
+    :receive => return :received(irqs.receive(message, target => delivered.push(target)))
+    :mask => irqs.mask(message) catch _ { return :no_entry }
+    :unmask => irqs.unmask(message, target => delivered.push(target)) catch _ { return :no_entry }
+    :retarget(target) => irqs.retarget(message, target) catch _ { return :no_entry }
+  }
+
+  :done
+}
+
+fn expect_agreement(secret: [u8; 16], steps: [(Message, Action)]) {
+  var irqs = Table.new(secret), delivered = List<Target>(), plain = PlainTable {}
+  for (message, action) in steps {
+    expect apply(edit irqs, message, action, edit delivered) == plain.apply(message, action)
+    expect delivered == plain.delivered
+    expect irqs.lookup(message) == plain.lookup(message)
+    expect irqs.size() == plain.entries.size and irqs.faults == plain.faults
+  }
+
+  for (message, _) in steps { expect irqs.lookup(message) == plain.lookup(message) }
+  expect irqs.close() == plain.entries.count(entry => entry.arrivals > 0)
+}
+
+// With so few messages, most steps meet an entry that an earlier step changed.
+type Small = u32 where it < 2
+
+test "it agrees on a few messages" (secret: [u8; 16], steps: List<(Small, Small, Action)>) {
+  expect_agreement(
+    secret,
+    steps.map(((device, data, action)) => (Message { device, data }, action)),
+  )
+}
+
+test "it agrees on a long run, in which the table grows" (secret: [u8; 16], seed: u64) {
+  var rng = random.new(seed), steps = List<(Message, Action)>()
+  for step in 0..1500 {
+    message = Message { device: u32(rng.below(4)), data: u32(rng.below(20)) }
+    target = Target { destination: u32(step), vector: u32(rng.below(256)) }
+    action: Action = match rng.below(9) {
+      0 => :add(target, false)
+      1 => :add(target, true)
+      2 => :remove
+      3 | 4 => :mask
+      5 => :unmask
+      6 => :retarget(target)
+      else => :receive
+    }
+
+    steps.push((message, action))
+  }
+
+  expect_agreement(secret, steps)
+}
