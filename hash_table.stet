@@ -1,13 +1,19 @@
 // A hash table with 64-bit keys that an attacker may choose. It uses open addressing with linear
-// probing, so most lookups read one cache line.
+// probing, so most lookups read one cache line. A chain is a run of slots that are all in use, and
+// a lookup never goes past the end of one.
 import siphash
 
 const first_capacity = 8
 
+// An attacker who can time lookups may find colliding keys without knowing the secret. So a chain
+// that grows past this many slots makes the table change its secret. Chance almost never makes one:
+// in a table that's half full, the odds are under 1 in 10^10 for each slot.
+const max_chain = 128
+
 type Slot<V: Owned + Any> { key: u64, value: V? }
 
-// At most half of the slots are in use, and no vacant slot lies between a key's home slot and the
-// slot that holds it.
+// At most half of the slots are in use, no chain is longer than max_chain, and no vacant slot lies
+// between a key's home slot and the slot that holds it.
 pub type HashTable<V: Owned + Any> {
   secret: [u8; 16],
   slots: List<Slot<V>>,
@@ -24,8 +30,11 @@ pub fn HashTable.get(self, key: u64) -> edit V? { try @slots[try @find(key)].val
 // Adds a key that isn't in the table yet.
 pub fn HashTable.insert(edit self, key: u64, take value: V) {
   if 2 * @size >= @slots.size { @rehash(2 * @slots.size) }
-  @place(key, value)
+  at = @place(key, value)
   @size += 1
+
+  // Doubling the slots never lengthens a chain, so only this one can be too long.
+  if @chain_size(at) > max_chain { @scatter() }
 }
 
 // Takes a key's value out. Later keys move back into the gap, so there are no tombstones to slow a
@@ -66,6 +75,7 @@ fn HashTable.home(self, key: u64) -> Size {
 }
 
 fn HashTable.next(self, at: Size) -> Size { (at + 1) & (@slots.size - 1) }
+fn HashTable.previous(self, at: Size) -> Size { (at - 1) & (@slots.size - 1) }
 
 // How many steps forward lead from one slot to another, going around the end if need be.
 fn HashTable.distance(self, start: Size, end: Size) -> Size { (end - start) & (@slots.size - 1) }
@@ -81,12 +91,36 @@ fn HashTable.find(self, key: u64) -> Size? {
   none
 }
 
-// Puts a value in the first vacant slot from its key's home on.
-fn HashTable.place(edit self, key: u64, take value: V) {
+// Puts a value in the first vacant slot from its key's home on, and returns that slot.
+fn HashTable.place(edit self, key: u64, take value: V) -> Size {
   var at = @home(key)
   while @slots[at].value is not none { at = @next(at) }
   Slot { value: vacancy, .. } = replace(edit @slots[at], Slot { key, value })
   if take vacancy is not none { panic("the search for a vacant slot ended at a full one") }
+  at
+}
+
+// The length of the chain that a slot is in, or 0 if the slot is vacant.
+fn HashTable.chain_size(self, at: Size) -> Size {
+  if @slots[at].value is none { return 0 }
+  var before = at, after = at
+  while @slots[before].value is not none { before = @previous(before) }
+  while @slots[after].value is not none { after = @next(after) }
+  @distance(@next(before), after)
+}
+
+fn HashTable.longest_chain(self) -> Size {
+  var longest: Size = 0
+  for at in 0..@slots.size { longest = max(longest, @chain_size(at)) }
+  longest
+}
+
+// Places every key again under a new secret, so that the collisions found so far are of no use.
+fn HashTable.scatter(edit self) {
+  while @longest_chain() > max_chain {
+    @secret = next_secret(@secret)
+    @rehash(@slots.size)
+  }
 }
 
 fn HashTable.rehash(edit self, capacity: Size) {
@@ -94,8 +128,17 @@ fn HashTable.rehash(edit self, capacity: Size) {
 
   for slot in take replace(edit @slots, vacant_slots<V>(capacity)) {
     Slot { key, value } = take slot
-    if take value is some(found) { @place(key, found) }
+    if take value is some(found) { _ = @place(key, found) }
   }
+}
+
+// Derives a secret that can't be predicted without the old one, so the table needs no random
+// source.
+fn next_secret(secret: [u8; 16]) -> [u8; 16] {
+  var next = [u8(0); 16]
+  next.store_le64(0, siphash.siphash(secret, "low half"))
+  next.store_le64(8, siphash.siphash(secret, "high half"))
+  next
 }
 
 fn vacant_slots<V: Owned + Any>(count: Size) -> List<Slot<V>> {

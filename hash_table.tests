@@ -67,3 +67,65 @@ test "it agrees with a Map as keys come and go" (random_secret: [u8; 16], seed: 
 
   for key in 0..120 { expect numbers.get(u64(key)) == model.get(u64(key)) }
 }
+
+// Returns an empty table that won't grow until it has 1,024 keys.
+fn roomy_table(table_secret: [u8; 16]) -> HashTable<Int> {
+  var numbers = HashTable<Int>.new(table_secret)
+  numbers.rehash(2048)
+  numbers
+}
+
+// The most slots in a row that are in use, counted without the table's own methods.
+fn longest_run(numbers: HashTable<Int>) -> Int {
+  var longest = 0, run = 0
+  for slot in numbers.slots + numbers.slots {
+    run = if slot.value is none { 0 } else { run + 1 }
+    longest = max(longest, run)
+  }
+
+  longest
+}
+
+test "keys that collide under one secret are spread out under one that differs in any byte" {
+  keys = roomy_table(secret).keys_at(0, 100)
+  for at in 0..16 {
+    var other_secret = secret
+    other_secret[at] ^= 1
+    var numbers = roomy_table(other_secret)
+    for key in keys { numbers.insert(key, 0) }
+    expect longest_run(numbers) <= 8
+  }
+}
+
+test "keys that follow a pattern don't crowd together" {
+  shift = each(0, 11, 22, 32, 54)
+  var numbers = HashTable<Int>.new(secret)
+  for n in 0..1000 { numbers.insert(u64(n) << shift, n) }
+  expect longest_run(numbers) <= 48 and numbers.secret == secret
+}
+
+test "an attacker who keeps finding collisions never makes a chain of over 128" {
+  home = each(0, 2000)  // The second chain goes around the end.
+  var numbers = roomy_table(secret), keys = List<u64>(), secrets = List<[u8; 16]>()
+  for _ in 0..2 {
+    secrets.push(numbers.secret)
+    for key in numbers.keys_at(home, 130).filter(key => not keys.has(key)) {
+      numbers.insert(key, keys.size)
+      keys.push(key)
+      expect longest_run(numbers) <= 128
+    }
+
+    expect not secrets.has(numbers.secret) and longest_run(numbers) <= 16
+  }
+
+  for n, key in keys { expect numbers.get(key) == n }
+}
+
+test "a key that joins two chains counts both, though no key is away from its home" {
+  var numbers = roomy_table(secret)
+  keys = List.filled_by(129, home => numbers.keys_at(home, 1)[0])
+  for key in keys[..64] + keys[65..] { numbers.insert(key, 0) }
+  expect longest_run(numbers) == 64 and numbers.secret == secret
+  numbers.insert(keys[64], 0)
+  expect longest_run(numbers) <= 8 and numbers.size == 129
+}
