@@ -1,0 +1,52 @@
+// Shares one table between cores, behind a lock, as a hypervisor would.
+import cores
+import remap { Message, Outcome, Table, Target }
+
+const disk = Message { device: 0x0100, data: 1 }
+const first = Target { destination: 0, vector: 0x41 }
+const second = Target { destination: 3, vector: 0x52 }
+
+// Something that one core does to the disk's entry.
+type Action = receive | unmask | retarget | remove
+
+locked type Machine { irqs: Table, history: List<Action> = [], delivered: List<Target> = [] }
+
+port Host {
+  act(action: Action)
+}
+
+Machine is Host {
+  fn act(edit self, action: Action) { @apply(action) }
+}
+
+fn Machine.apply(edit self, action: Action) {
+  @history.push(action)
+  match action {
+    :receive => _ = @irqs.receive(disk, target => @delivered.push(target))
+    :unmask => @irqs.unmask(disk, target => @delivered.push(target)) catch _ {}
+    :retarget => @irqs.retarget(disk, second) catch _ {}
+    :remove => _ = @irqs.remove(disk)
+  }
+}
+
+test "cores that race for a pending message deliver it once, unless its entry is removed first" {
+  simulate(only: [], () => {
+    var machine = Machine { irqs: Table.new([7; 16]) }
+    machine.irqs.add(disk, first, is_masked: true) catch e { panic("{e}") }
+    machine.apply(:receive)
+    with Host = edit machine {
+      _ = cores.map([Action.unmask, :unmask, :retarget, :remove], action => {
+        Host.act(action)
+        0
+      })
+    }
+
+    Machine { irqs, history, delivered } = take machine
+    expect irqs.close() == 0
+    match history {
+      [_, :remove, ..] | [_, :retarget, :remove, ..] => expect delivered == []
+      [_, :retarget, ..] => expect delivered == [second]
+      else => expect delivered == [first]
+    }
+  })
+}
