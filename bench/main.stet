@@ -1,0 +1,68 @@
+// Times each operation on tables of several sizes, and checks what they deliver as it goes.
+import random
+import remap { Message, Table, Target }
+
+const calls = 4_000_000
+
+// Each device has 2,048 messages, which is the most that MSI-X allows.
+fn message(n: Int) -> Message { Message { device: u32(n >> 11), data: u32(n & 2047) } }
+
+// Does some work, and returns the time that each of its calls took.
+fn time<E>(name: Str, count: Int, work: fn() fails E) -> Text fails E {
+  start = Clock.monotonic()
+  work()
+  nanoseconds = 1e9 * (Clock.monotonic() - start).float_seconds() / F64(count)
+  "{name} {nanoseconds.to_fixed(1)} ns"
+}
+
+fn measure(edit irqs: Table, size: Int) {
+  var rng = random.new(1), delivered = 0
+  picks = List.filled_by(calls, _ => rng.below(size))
+  add = time("add", size, () => {
+    for n in 0..size {
+      irqs.add(message(n), Target { destination: 0, vector: u32(n) })
+    }
+  })
+
+  deliver = time("deliver", calls, () => {
+    for n in picks {
+      _ = irqs.receive(message(n), target => { delivered += target.vector })
+    }
+  })
+
+  fault = time("fault", calls, () => {
+    for n in picks {
+      _ = irqs.receive(message(size + n), _ => panic("a fault was delivered"))
+    }
+  })
+
+  hold = time("mask+hold+unmask", calls, () => {
+    for n in picks {
+      irqs.mask(message(n))
+      _ = irqs.receive(message(n), _ => panic("a masked message was delivered"))
+      irqs.unmask(message(n), target => { delivered += target.vector })
+    }
+  })
+
+  remove = time("remove", size, () => {
+    for n in 0..size { _ = irqs.remove(message(n)) }
+  })
+
+  if delivered != 2 * picks.sum() or irqs.faults != calls or irqs.size() != 0 {
+    panic("the table's answers were wrong")
+  }
+
+  Console.print("{size.with_commas()} entries: {add}, {deliver}, {fault}, {hold}, {remove}")
+}
+
+fn main() {
+  var secret = [u8(0); 16]
+  secret.copy_from(Random.bytes(16))
+
+  // At a power of two, the table is as full as it ever gets.
+  for size in [1 << 10, 1 << 16, 1 << 20] {
+    var irqs = Table.new(secret)
+    measure(edit irqs, size) catch e { panic("{e}") }
+    _ = irqs.close()
+  }
+}
