@@ -7,13 +7,13 @@ const first_capacity = 8
 
 // An attacker who can time lookups may find colliding keys without knowing the secret. So a chain
 // that grows past this many slots makes the table change its secret. Chance almost never makes one:
-// in a table that's half full, the odds are under 1 in 10^10 for each slot.
-const max_chain = 128
+// even in a table that's due to grow, the odds are under 1 in 10^13 for each slot.
+const max_chain = 48
 
 type Slot<V: Owned + Any> { key: u64, value: V? }
 
-// At most half of the slots are in use, no chain is longer than max_chain, and no vacant slot lies
-// between a key's home slot and the slot that holds it.
+// At most a quarter of the slots are in use, no chain is longer than max_chain, and no vacant slot
+// lies between a key's home slot and the slot that holds it.
 pub type HashTable<V: Owned + Any> {
   secret: [u8; 16],
   slots: List<Slot<V>>,
@@ -29,7 +29,7 @@ pub fn HashTable.get(self, key: u64) -> edit V? { try @slots[try @find(key)].val
 
 // Adds a key that isn't in the table yet.
 pub fn HashTable.insert(edit self, key: u64, take value: V) {
-  if 2 * @size >= @slots.size { @rehash(2 * @slots.size) }
+  if 4 * @size >= @slots.size { @rehash(2 * @slots.size) }
   at = @place(key, value)
   @size += 1
 

@@ -5,7 +5,7 @@ const secret: [u8; 16] = [7; 16]
 test "every key is still found after the table has grown" {
   var numbers = HashTable<Int>.new(secret)
   for n in 0..1000 { numbers.insert(u64(n), -n) }
-  expect numbers.size == 1000 and numbers.slots.size == 2048
+  expect numbers.size == 1000 and numbers.slots.size == 4096
   for n in 0..1000 { expect numbers.get(u64(n)) == -n }
   expect numbers.get(1000) is none
 }
@@ -29,7 +29,8 @@ test "a removal leaves the other keys in reach, wherever four keys fall in eight
   var numbers = HashTable<Int>.new(secret)
   homes = [each(0..8), each(0..8), each(0..8), each(0..8)]
   keys = List.filled_by(4, n => numbers.keys_at(homes[n], 4)[n])
-  for n, key in keys { numbers.insert(key, n) }
+  for n, key in keys { _ = numbers.place(key, n) }  // An insert would make the table grow.
+  numbers.size = 4
   expect numbers.slots.size == 8
 
   for removed, key in keys {
@@ -68,7 +69,7 @@ test "it agrees with a Map as keys come and go" (random_secret: [u8; 16], seed: 
   for key in 0..120 { expect numbers.get(u64(key)) == model.get(u64(key)) }
 }
 
-// Returns an empty table that won't grow until it has 1,024 keys.
+// Returns an empty table that won't grow until it has 512 keys.
 fn roomy_table(table_secret: [u8; 16]) -> HashTable<Int> {
   var numbers = HashTable<Int>.new(table_secret)
   numbers.rehash(2048)
@@ -87,13 +88,13 @@ fn longest_run(numbers: HashTable<Int>) -> Int {
 }
 
 test "keys that collide under one secret are spread out under one that differs in any byte" {
-  keys = roomy_table(secret).keys_at(0, 100)
+  keys = roomy_table(secret).keys_at(0, 48)
   for at in 0..16 {
     var other_secret = secret
     other_secret[at] ^= 1
     var numbers = roomy_table(other_secret)
     for key in keys { numbers.insert(key, 0) }
-    expect longest_run(numbers) <= 8
+    expect longest_run(numbers) <= 8 and numbers.secret == other_secret
   }
 }
 
@@ -101,21 +102,21 @@ test "keys that follow a pattern don't crowd together" {
   shift = each(0, 11, 22, 32, 54)
   var numbers = HashTable<Int>.new(secret)
   for n in 0..1000 { numbers.insert(u64(n) << shift, n) }
-  expect longest_run(numbers) <= 48 and numbers.secret == secret
+  expect longest_run(numbers) <= 24 and numbers.secret == secret
 }
 
-test "an attacker who keeps finding collisions never makes a chain of over 128" {
-  home = each(0, 2000)  // The second chain goes around the end.
+test "an attacker who keeps finding collisions never makes a chain of over 48" {
+  home = each(0, 2020)  // The second chain goes around the end.
   var numbers = roomy_table(secret), keys = List<u64>(), secrets = List<[u8; 16]>()
   for _ in 0..2 {
     secrets.push(numbers.secret)
-    for key in numbers.keys_at(home, 130).filter(key => not keys.has(key)) {
+    for key in numbers.keys_at(home, 50).filter(key => not keys.has(key)) {
       numbers.insert(key, keys.size)
       keys.push(key)
-      expect longest_run(numbers) <= 128
+      expect longest_run(numbers) <= 48
     }
 
-    expect not secrets.has(numbers.secret) and longest_run(numbers) <= 16
+    expect not secrets.has(numbers.secret) and longest_run(numbers) <= 8
   }
 
   for n, key in keys { expect numbers.get(key) == n }
@@ -123,9 +124,9 @@ test "an attacker who keeps finding collisions never makes a chain of over 128" 
 
 test "a key that joins two chains counts both, though no key is away from its home" {
   var numbers = roomy_table(secret)
-  keys = List.filled_by(129, home => numbers.keys_at(home, 1)[0])
-  for key in keys[..64] + keys[65..] { numbers.insert(key, 0) }
-  expect longest_run(numbers) == 64 and numbers.secret == secret
-  numbers.insert(keys[64], 0)
-  expect longest_run(numbers) <= 8 and numbers.size == 129
+  keys = List.filled_by(49, home => numbers.keys_at(home, 1)[0])
+  for key in keys[..24] + keys[25..] { numbers.insert(key, 0) }
+  expect longest_run(numbers) == 24 and numbers.secret == secret
+  numbers.insert(keys[24], 0)
+  expect longest_run(numbers) <= 8 and numbers.size == 49
 }
