@@ -53,7 +53,7 @@ pub fn HashTable.remove(edit self, key: u64) -> V? {
     at = @next(at)
   }
 
-  @size -= 1
+  @size = Size.of(@size - 1) else panic("the size counts the key that was found")
   value
 }
 
@@ -81,8 +81,17 @@ fn HashTable.previous(self, at: Size) -> Size { (at - 1) & (@slots.size - 1) }
 fn HashTable.distance(self, start: Size, end: Size) -> Size { (end - start) & (@slots.size - 1) }
 
 fn HashTable.find(self, key: u64) -> Size? {
+  claim result == search(@layout(), key, @home(key), @slots.size)
+  claim if result is some(found) {
+    found < @slots.size and @slots[found].key == key and @slots[found].value is not none
+  }
+
   var at = @home(key)
-  for _ in 0..@slots.size {
+  for step in 0..@slots.size {
+    invariant at < @slots.size
+    invariant search(@layout(), key, at, @slots.size - step)
+      == search(@layout(), key, @home(key), @slots.size)
+
     if @slots[at].value is none { return none }
     if @slots[at].key == key { return at }
     at = @next(at)
@@ -102,6 +111,8 @@ fn HashTable.place(edit self, key: u64, take value: V) -> Size {
 
 // The length of the chain that a slot is in, or 0 if the slot is vacant.
 fn HashTable.chain_size(self, at: Size) -> Size {
+  require at < @slots.size
+
   if @slots[at].value is none { return 0 }
   var before = at, after = at
   while @slots[before].value is not none { before = @previous(before) }
@@ -146,4 +157,16 @@ fn vacant_slots<V: Owned + Any>(count: Size) -> List<Slot<V>> {
   slots.reserve(count)
   for _ in 0..count { slots.push(Slot { key: 0, value: none }) }
   slots
+}
+
+// Which key each slot holds. A search depends on nothing else in the slots, so changing a value
+// can't hide a key.
+pub spec fn HashTable.layout(self) -> [u64?] {
+  range_list(0, @slots.size)
+    .map(at => if @slots[at].value is none { none } else { some(@slots[at].key) })
+}
+
+spec fn search(layout: [u64?], key: u64, at: Int, steps: Int) -> Int? {
+  if steps <= 0 or not 0 <= at < layout.size or layout[at] is none { return none }
+  if layout[at] == key { at } else { search(layout, key, (at + 1) % layout.size, steps - 1) }
 }

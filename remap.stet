@@ -3,6 +3,8 @@
 
 pub module
 
+must only panic explicitly
+
 import ./hash_table { HashTable }
 
 // A write to the doorbell: the device that made it, and the value that it wrote.
@@ -71,6 +73,14 @@ pub fn Table.size(self) -> Size { @entries.size }
 // Adds an entry for a message that has none. It may allocate.
 pub fn Table.add(edit self, message: Message, target: Target, is_masked: Bool = false)
     fails DuplicateEntry {
+  spec entry = (old self).lookup(message)
+
+  claim fails == (entry is not none)
+  claim @faults == old @faults
+  tested claim @lookup(message)
+    == (entry else Entry { target, status: if is_masked { :masked } else { :unmasked } })
+  tested claim @agrees_except(message, old self)
+
   if @lookup(message) is not none { fail DuplicateEntry { message } }
   @entries.insert(message.key(), StoredEntry { target, is_masked })
 }
@@ -78,6 +88,10 @@ pub fn Table.add(edit self, message: Message, target: Target, is_masked: Bool = 
 // Removes a message's entry and returns it, or returns none if there isn't one. If the entry was
 // pending, its message is dropped.
 pub fn Table.remove(edit self, message: Message) -> Entry? {
+  claim result == (old self).lookup(message)
+  claim @faults == old @faults
+  tested claim @lookup(message) is none and @agrees_except(message, old self)
+
   stored = try @entries.remove(message.key())
   stored.discard()
 }
@@ -86,57 +100,98 @@ pub fn Table.remove(edit self, message: Message) -> Entry? {
 pub fn Table.lookup(self, message: Message) -> Entry? {
   claim never allocates
   claim never frees
+  claim never panics
+  claim terminates
 
   (try @entries.get(message.key())).snapshot()
 }
 
 // Handles a write to the doorbell, and calls inject if the message has an entry that's unmasked.
 pub fn Table.receive(edit self, message: Message, inject: fn(Target)) -> Outcome {
+  spec entry = (old self).lookup(message)
+
   claim never allocates
   claim never frees
 
+  claim (result is :fault) == (entry is none)
+  claim (result is :delivered) == (entry?.status == :unmasked)
+  claim @faults == old @faults + Int(entry is none)
+  claim deliver.calls.size == Int(result is :delivered)
+  claim before deliver(target, _) { target == entry?.target }
+  claim @lookup(message) == if result is :held { with_status(entry, :pending) } else { entry }
+  claim @agrees_except(message, old self)
+
   edit stored = @entries.get(message.key()) else {
-    @faults = @faults.checked_add(1) else too_many_faults()
+    @faults += 1  // At a billion faults a second, this would overflow in 584 years.
     return :fault
   }
 
   if stored.is_masked {
     // The newest message stands for all that have arrived.
     if take replace(edit stored.pending, Pending {}) is some(earlier) { earlier.discard() }
+    prove @entries.layout() == (old self).entries.layout()
     return :held
   }
 
-  inject(stored.target)
+  deliver(stored.target, inject)
   :delivered
 }
 
 // Holds an entry's messages until it's unmasked. If it's masked already, nothing changes.
 pub fn Table.mask(edit self, message: Message) fails NoEntry {
+  spec entry = (old self).lookup(message)
+
   claim never allocates
   claim never frees
+  claim never panics
+  claim terminates
+
+  claim fails == (entry is none)
+  claim @lookup(message)
+    == if entry?.status == :unmasked { with_status(entry, :masked) } else { entry }
+  claim @agrees_except(message, old self) and @faults == old @faults
 
   edit stored = @entries.get(message.key()) else fail NoEntry { message }
   stored.is_masked = true
+  prove @entries.layout() == (old self).entries.layout()
 }
 
 // Lets an entry's messages through again, and calls inject once if any arrived while it was masked.
 pub fn Table.unmask(edit self, message: Message, inject: fn(Target)) fails NoEntry {
+  spec entry = (old self).lookup(message)
+
   claim never allocates
   claim never frees
+
+  claim fails == (entry is none)
+  claim deliver.calls.size == Int(entry?.status == :pending)
+  claim before deliver(target, _) { target == entry?.target }
+  claim @lookup(message) == with_status(entry, :unmasked)
+  claim @agrees_except(message, old self) and @faults == old @faults
 
   edit stored = @entries.get(message.key()) else fail NoEntry { message }
   owed = stored.pending.take()
   stored.is_masked = false
   if take owed is some(pending) { pending.deliver(stored.target, inject) }
+  prove @entries.layout() == (old self).entries.layout()
 }
 
 // Changes where an entry's messages go, including one that's pending. It keeps its mask.
 pub fn Table.retarget(edit self, message: Message, target: Target) fails NoEntry {
+  spec entry = (old self).lookup(message)
+
   claim never allocates
   claim never frees
+  claim never panics
+  claim terminates
+
+  claim fails == (entry is none)
+  claim @lookup(message) == entry.map(found => Entry { ..found, target })
+  claim @agrees_except(message, old self) and @faults == old @faults
 
   edit stored = @entries.get(message.key()) else fail NoEntry { message }
   stored.target = target
+  prove @entries.layout() == (old self).entries.layout()
 }
 
 fn StoredEntry.snapshot(self) -> Entry {
@@ -161,12 +216,23 @@ fn StoredEntry.discard(take self) -> Entry {
 
 fn Pending.deliver(take self, target: Target, inject: fn(Target)) {
   Pending {} = take self
-  inject(target)
+  deliver(target, inject)
 }
 
 fn Pending.discard(take self) { Pending {} = take self }
 
+// Every delivery goes through here, so that the claims can count them.
+fn deliver(target: Target, inject: fn(Target)) { inject(target) }
+
 fn Message.key(self) -> u64 { (u64(@device) << 32) | u64(@data) }
 
-// At a billion faults a second, this would take 584 years.
-fn too_many_faults() -> never { panic("the count of faults overflowed") }
+// Whether two tables have the same entry for every message but one.
+pub spec fn Table.agrees_except(self, message: Message, other_table: Table) -> Bool {
+  every other: Message {
+    other == message or @lookup(other) == other_table.lookup(other)
+  }
+}
+
+spec fn with_status(entry: Entry?, status: Status) -> Entry? {
+  entry.map(found => Entry { ..found, status })
+}

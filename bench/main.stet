@@ -16,7 +16,7 @@ fn time<E>(name: Str, count: Int, work: fn() fails E) -> Text fails E {
 }
 
 fn measure(edit irqs: Table, size: Int) {
-  var rng = random.new(1), delivered = 0
+  var rng = random.new(1), delivered = 0, strays = 0
   picks = List.filled_by(calls, _ => rng.below(size))
   add = time("add", size, () => {
     for n in 0..size {
@@ -32,14 +32,14 @@ fn measure(edit irqs: Table, size: Int) {
 
   fault = time("fault", calls, () => {
     for n in picks {
-      _ = irqs.receive(message(size + n), _ => panic("a fault was delivered"))
+      _ = irqs.receive(message(size + n), _ => { strays += 1 })
     }
   })
 
   hold = time("mask+hold+unmask", calls, () => {
     for n in picks {
       irqs.mask(message(n))
-      _ = irqs.receive(message(n), _ => panic("a masked message was delivered"))
+      _ = irqs.receive(message(n), _ => { strays += 1 })
       irqs.unmask(message(n), target => { delivered += target.vector })
     }
   })
@@ -48,7 +48,7 @@ fn measure(edit irqs: Table, size: Int) {
     for n in 0..size { _ = irqs.remove(message(n)) }
   })
 
-  if delivered != 2 * picks.sum() or irqs.faults != calls or irqs.size() != 0 {
+  if delivered != 2 * picks.sum() or strays != 0 or irqs.faults != calls or irqs.size() != 0 {
     panic("the table's answers were wrong")
   }
 
