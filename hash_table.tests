@@ -130,3 +130,38 @@ test "a key that joins two chains counts both, though no key is away from its ho
   numbers.insert(keys[24], 0)
   expect longest_run(numbers) <= 8 and numbers.size == 49
 }
+
+// The numbers in the next two tests come from another implementation of SipHash.
+const counting_secret: [u8; 16] = [0, 1, 2, 3, 4, 5, 6, 7, 8, 9, 10, 11, 12, 13, 14, 15]
+
+test "a key's home is its SipHash-1-3 under the secret" {
+  numbers = roomy_table(counting_secret)
+  keys: List<u64> = [0, 1, 1 << 32, u64.max_value()]
+  expect keys.map(key => numbers.home(key)) == [1276, 411, 652, 839]
+}
+
+// Floods one slot of a new table, and returns the secret that the table changes to.
+fn secret_after_flood(first_secret: [u8; 16]) -> [u8; 16] {
+  var numbers = HashTable<Int>.new(first_secret)
+  numbers.rehash(256)
+  for key in numbers.keys_at(0, 49) { numbers.insert(key, 0) }
+  numbers.secret
+}
+
+test "a changed secret is two SipHash-2-4 values under the old one" {
+  changed = secret_after_flood(counting_secret)
+  expect changed.le64(0) == 0xf505_16eb_e025_35bd and changed.le64(8) == 0x7277_4576_5419_d6e3
+}
+
+test "both halves of a changed secret depend on every byte of the old one" {
+  var halves = Set<u64>()
+  for at in 0..16 {
+    var first_secret = secret
+    first_secret[at] ^= 1
+    changed = secret_after_flood(first_secret)
+    halves.add(changed.load_le64(0))
+    halves.add(changed.load_le64(8))
+  }
+
+  expect halves.size == 32
+}
