@@ -1,6 +1,8 @@
 // A hash table with 64-bit keys that an attacker may choose. It uses open addressing with linear
 // probing, so most lookups read one cache line. A chain is a run of slots that are all in use, and
 // a lookup never goes past the end of one.
+part proofs/hash_table
+
 import siphash
 
 const first_capacity = 8
@@ -21,6 +23,8 @@ pub type HashTable<V: Owned + Any> {
 } where slots.size.is_power_of_two()
 
 pub fn HashTable.new(secret: [u8; 16]) -> HashTable<V> {
+  claim result.current_secret() == secret
+
   HashTable { secret, slots: vacant_slots<V>(first_capacity), size: 0 }
 }
 
@@ -29,6 +33,8 @@ pub fn HashTable.get(self, key: u64) -> edit V? { try @slots[try @find(key)].val
 
 // Adds a key that isn't in the table yet.
 pub fn HashTable.insert(edit self, key: u64, take value: V) {
+  claim descends_from(@secret, old @secret)
+
   if 4 * @size >= @slots.size { @rehash(2 * @slots.size) }
   at = @place(key, value)
   @size += 1
@@ -40,6 +46,8 @@ pub fn HashTable.insert(edit self, key: u64, take value: V) {
 // Takes a key's value out. Later keys move back into the gap, so there are no tombstones to slow a
 // lookup, however many keys have come and gone.
 pub fn HashTable.remove(edit self, key: u64) -> V? {
+  claim @secret == old @secret
+
   var gap = try @find(key)
   value = @slots[gap].value.take()
   var at = @next(gap)
@@ -71,7 +79,11 @@ pub fn HashTable.into_values(take self) -> List<V> {
 
 // The slot where the search for a key starts.
 fn HashTable.home(self, key: u64) -> Size {
-  Int(siphash.siphash13(@secret, key, []) & u64(@slots.size - 1))
+  claim result == home_slot(@secret, key, @slots.size)
+
+  hash = siphash.siphash13(@secret, key, [])
+  proof mask_is_remainder(hash, @slots.size)
+  Int(hash & u64(@slots.size - 1))
 }
 
 fn HashTable.next(self, at: Size) -> Size { (at + 1) & (@slots.size - 1) }
@@ -128,8 +140,14 @@ fn HashTable.longest_chain(self) -> Size {
 
 // Places every key again under a new secret, so that the collisions found so far are of no use.
 fn HashTable.scatter(edit self) {
+  claim descends_from(@secret, old @secret)
+
+  spec var changes = 0
   while @longest_chain() > max_chain {
+    invariant changes >= 0 and @secret == secret_after(old @secret, Changes { count: changes })
+
     @secret = next_secret(@secret)
+    spec changes += 1
     @rehash(@slots.size)
   }
 }
@@ -146,6 +164,9 @@ fn HashTable.rehash(edit self, capacity: Size) {
 // Derives a secret that can't be predicted without the old one, so the table needs no random
 // source.
 fn next_secret(secret: [u8; 16]) -> [u8; 16] {
+  claim result.load_le64(0) == siphash.siphash_spec(secret, "low half", 2, 4)
+  claim result.load_le64(8) == siphash.siphash_spec(secret, "high half", 2, 4)
+
   var next = [u8(0); 16]
   next.store_le64(0, siphash.siphash(secret, "low half"))
   next.store_le64(8, siphash.siphash(secret, "high half"))
@@ -157,6 +178,33 @@ fn vacant_slots<V: Owned + Any>(count: Size) -> List<Slot<V>> {
   slots.reserve(count)
   for _ in 0..count { slots.push(Slot { key: 0, value: none }) }
   slots
+}
+
+// The claims above are written in these terms, which are never compiled.
+
+pub spec fn HashTable.current_secret(self) -> [u8; 16] { @secret }
+
+spec data Changes { count: Int }
+
+spec fn secret_after(first: [u8; 16], changes: Changes) -> [u8; 16] {
+  decreases changes.count
+
+  if changes.count <= 0 { return first }
+  next_secret(secret_after(first, Changes { count: changes.count - 1 }))
+}
+
+// Whether a secret is the first one, or comes from it by next_secret alone.
+pub spec fn descends_from(secret: [u8; 16], first: [u8; 16]) -> Bool {
+  secret == first or any changes: Changes { secret == secret_after(first, changes) }
+}
+
+spec fn home_slot(secret: [u8; 16], key: u64, capacity: Int) -> Int {
+  opaque
+
+  require capacity > 0
+  claim 0 <= result < capacity
+
+  siphash.siphash_with_prefix_spec(secret, key, [], 1, 3) % capacity
 }
 
 // Which key each slot holds. A search depends on nothing else in the slots, so changing a value
