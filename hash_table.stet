@@ -24,6 +24,8 @@ pub type HashTable<V: Owned + Any> {
 
 pub fn HashTable.new(secret: [u8; 16]) -> HashTable<V> {
   claim result.current_secret() == secret
+  claim result.is_valid() and result.size == 0
+  claim every key: u64 { result.value_of(key) is none }
 
   HashTable { secret, slots: vacant_slots<V>(first_capacity), size: 0 }
 }
@@ -33,6 +35,10 @@ pub fn HashTable.get(self, key: u64) -> edit V? { try @slots[try @find(key)].val
 
 // Adds a key that isn't in the table yet.
 pub fn HashTable.insert(edit self, key: u64, take value: V) {
+  proved require @is_valid() and @value_of(key) is none
+
+  claim @is_valid() and @size == old @size + 1
+  claim identical(@value_of(key), some(old value)) and @agrees_except(key, old self)
   claim descends_from(@secret, old @secret)
 
   if 4 * @size >= @slots.size { @rehash(2 * @slots.size) }
@@ -46,21 +52,48 @@ pub fn HashTable.insert(edit self, key: u64, take value: V) {
 // Takes a key's value out. Later keys move back into the gap, so there are no tombstones to slow a
 // lookup, however many keys have come and gone.
 pub fn HashTable.remove(edit self, key: u64) -> V? {
+  proved require @is_valid()
+
+  claim never panics
+  claim terminates
+
+  claim identical(result, (old self).value_of(key))
+  claim @is_valid() and @size == old @size - Int(result is not none)
+  claim @value_of(key) is none and @agrees_except(key, old self)
   claim @secret == old @secret
 
+  spec before = @layout()
+  spec end = vacancy(before)
   var gap = try @find(key)
   value = @slots[gap].value.take()
   var at = @next(gap)
+  prove @layout() == before.with_item_at(gap, none)
+  proof opening_a_gap(before, @secret, key, gap, at)
   while @slots[at].value is not none {
+    invariant @slots.size == before.size and gap < @slots.size and at < @slots.size
+    invariant has_gap(@layout(), @secret, gap, at)
+    invariant @layout()[end] is none
+      and 0 < offset(gap, at, @slots.size) <= offset(gap, end, @slots.size)
+    invariant key_count(@layout()) == key_count(before) - 1
+    invariant @value_of(key) is none and @agrees_except(key, old self)
+    decreases offset(at, end, @slots.size)
+
+    spec earlier = @layout()
+
     // A key may move back as far as its home, but no further.
     if @distance(gap, at) <= @distance(@home(@slots[at].key), at) {
       @slots.swap(gap, at)
+      prove @layout() == earlier.with_item_at(gap, earlier[at]).with_item_at(at, none)
+      proof moving_a_key_back(earlier, @secret, gap, at, @next(at))
       gap = at
+    } else {
+      proof passing_a_key(earlier, @secret, gap, at, @next(at))
     }
 
     at = @next(at)
   }
 
+  proof closing_a_gap(@layout(), @secret, gap, at)
   @size = Size.of(@size - 1) else panic("the size counts the key that was found")
   value
 }
@@ -86,11 +119,22 @@ fn HashTable.home(self, key: u64) -> Size {
   Int(hash & u64(@slots.size - 1))
 }
 
-fn HashTable.next(self, at: Size) -> Size { (at + 1) & (@slots.size - 1) }
+fn HashTable.next(self, at: Size) -> Size {
+  claim if at < @slots.size {
+    result == if at + 1 == @slots.size { 0 } else { at + 1 }
+  }
+
+  (at + 1) & (@slots.size - 1)
+}
+
 fn HashTable.previous(self, at: Size) -> Size { (at - 1) & (@slots.size - 1) }
 
 // How many steps forward lead from one slot to another, going around the end if need be.
-fn HashTable.distance(self, start: Size, end: Size) -> Size { (end - start) & (@slots.size - 1) }
+fn HashTable.distance(self, start: Size, end: Size) -> Size {
+  claim if start < @slots.size and end < @slots.size { result == offset(start, end, @slots.size) }
+
+  (end - start) & (@slots.size - 1)
+}
 
 fn HashTable.find(self, key: u64) -> Size? {
   claim result == search(@layout(), key, @home(key), @slots.size)
@@ -98,9 +142,16 @@ fn HashTable.find(self, key: u64) -> Size? {
     found < @slots.size and @slots[found].key == key and @slots[found].value is not none
   }
 
+  claim if is_searchable(@layout(), @secret) { result == position(@layout(), key) }
+
   var at = @home(key)
   for step in 0..@slots.size {
     invariant at < @slots.size
+    invariant step == @slots.size or offset(@home(key), at, @slots.size) == step
+    invariant if position(@layout(), key) is some(held) {
+      step <= offset(@home(key), held, @slots.size)
+    }
+
     invariant search(@layout(), key, at, @slots.size - step)
       == search(@layout(), key, @home(key), @slots.size)
 
@@ -114,10 +165,26 @@ fn HashTable.find(self, key: u64) -> Size? {
 
 // Puts a value in the first vacant slot from its key's home on, and returns that slot.
 fn HashTable.place(edit self, key: u64, take value: V) -> Size {
+  spec before = (old self).layout()
+
+  proved require is_searchable(@layout(), @secret) and @value_of(key) is none
+
+  claim result < before.size and before[result] is none
+  claim @layout() == before.with_item_at(result, some(key))
+  claim is_searchable(@layout(), @secret)
+  claim identical(@value_of(key), some(old value)) and @agrees_except(key, old self)
+
   var at = @home(key)
-  while @slots[at].value is not none { at = @next(at) }
+  while @slots[at].value is not none {
+    invariant at < @slots.size and is_full_between(before, @home(key), at)
+
+    at = @next(at)
+  }
+
   Slot { value: vacancy, .. } = replace(edit @slots[at], Slot { key, value })
   if take vacancy is not none { panic("the search for a vacant slot ended at a full one") }
+  prove @layout() == before.with_item_at(at, some(key))
+  proof placing_a_key(before, @secret, key, at)
   at
 }
 
@@ -140,10 +207,14 @@ fn HashTable.longest_chain(self) -> Size {
 
 // Places every key again under a new secret, so that the collisions found so far are of no use.
 fn HashTable.scatter(edit self) {
+  proved require @is_valid()
+
+  claim @is_valid() and @agrees_with(old self)
   claim descends_from(@secret, old @secret)
 
   spec var changes = 0
   while @longest_chain() > max_chain {
+    invariant @is_valid() and @agrees_with(old self)
     invariant changes >= 0 and @secret == secret_after(old @secret, Changes { count: changes })
 
     @secret = next_secret(@secret)
@@ -153,9 +224,25 @@ fn HashTable.scatter(edit self) {
 }
 
 fn HashTable.rehash(edit self, capacity: Size) {
-  require capacity.is_power_of_two()
+  spec before = (old self).layout()
 
-  for slot in take replace(edit @slots, vacant_slots<V>(capacity)) {
+  require capacity.is_power_of_two()
+  proved require has_no_duplicates(@layout())
+
+  claim @slots.size == capacity and is_searchable(@layout(), @secret)
+  claim key_count(@layout()) == key_count(before) and @agrees_with(old self)
+
+  for at, slot in take replace(edit @slots, vacant_slots<V>(capacity)) {
+    invariant @slots.size == capacity and is_searchable(@layout(), @secret)
+    invariant key_count(@layout()) == key_count(before[..at])
+    invariant every key: u64 {
+      if position(before, key) is some(was) and was < at {
+        identical(@value_of(key), (old self).value_of(key))
+      } else {
+        @value_of(key) is none
+      }
+    }
+
     Slot { key, value } = take slot
     if take value is some(found) { _ = @place(key, found) }
   }
@@ -174,6 +261,8 @@ fn next_secret(secret: [u8; 16]) -> [u8; 16] {
 }
 
 fn vacant_slots<V: Owned + Any>(count: Size) -> List<Slot<V>> {
+  claim result.size == count and every slot in result { slot.value is none }
+
   var slots = List<Slot<V>>()
   slots.reserve(count)
   for _ in 0..count { slots.push(Slot { key: 0, value: none }) }
@@ -181,6 +270,29 @@ fn vacant_slots<V: Owned + Any>(count: Size) -> List<Slot<V>> {
 }
 
 // The claims above are written in these terms, which are never compiled.
+
+// What every pub function relies on, and keeps true.
+pub spec fn HashTable.is_valid(self) -> Bool {
+  is_searchable(@layout(), @secret)
+    and @size == key_count(@layout())
+    and 4 * @size <= @slots.size
+    and @slots.size % 4 == 0
+}
+
+// The value that's stored with a key, in whatever slot. It owes nothing to the hash or the search.
+pub spec fn HashTable.value_of(self, key: u64) -> V? {
+  if position(@layout(), key) is some(at) { @slots[at].value } else { none }
+}
+
+spec fn HashTable.agrees_with(self, earlier: HashTable<V>) -> Bool {
+  every key: u64 { identical(@value_of(key), earlier.value_of(key)) }
+}
+
+pub spec fn HashTable.agrees_except(self, key: u64, earlier: HashTable<V>) -> Bool {
+  every other: u64 {
+    other == key or identical(@value_of(other), earlier.value_of(other))
+  }
+}
 
 pub spec fn HashTable.current_secret(self) -> [u8; 16] { @secret }
 
@@ -210,6 +322,13 @@ spec fn home_slot(secret: [u8; 16], key: u64, capacity: Int) -> Int {
 // Which key each slot holds. A search depends on nothing else in the slots, so changing a value
 // can't hide a key.
 pub spec fn HashTable.layout(self) -> [u64?] {
+  opaque
+
+  claim result.size == @slots.size
+  claim every at in 0..@slots.size {
+    result[at] == if @slots[at].value is none { none } else { some(@slots[at].key) }
+  }
+
   range_list(0, @slots.size)
     .map(at => if @slots[at].value is none { none } else { some(@slots[at].key) })
 }
@@ -217,4 +336,44 @@ pub spec fn HashTable.layout(self) -> [u64?] {
 spec fn search(layout: [u64?], key: u64, at: Int, steps: Int) -> Int? {
   if steps <= 0 or not 0 <= at < layout.size or layout[at] is none { return none }
   if layout[at] == key { at } else { search(layout, key, (at + 1) % layout.size, steps - 1) }
+}
+
+spec fn position(layout: [u64?], key: u64) -> Int? {
+  opaque
+
+  claim if result is some(at) { 0 <= at < layout.size and layout[at] == key }
+  claim if result is none {
+    every at in 0..layout.size { layout[at] != key }
+  }
+
+  layout.find_where(held => held == key)
+}
+
+spec fn key_count(layout: [u64?]) -> Int { layout.count(held => held is not none) }
+
+spec fn has_no_duplicates(layout: [u64?]) -> Bool {
+  every at in 0..layout.size {
+    if layout[at] is some(key) { position(layout, key) == at }
+  }
+}
+
+// No key is held twice, and no vacant slot lies between a key's home and the slot that holds it.
+spec fn is_searchable(layout: [u64?], secret: [u8; 16]) -> Bool {
+  has_no_duplicates(layout) and every at in 0..layout.size {
+    if layout[at] is some(key) {
+      is_full_between(layout, home_slot(secret, key, layout.size), at)
+    }
+  }
+}
+
+// Whether every slot is in use from start up to end, but not including it.
+spec fn is_full_between(layout: [u64?], start: Int, end: Int) -> Bool {
+  every at in 0..layout.size {
+    if offset(start, at, layout.size) < offset(start, end, layout.size) { layout[at] is not none }
+  }
+}
+
+// How far a slot is past another, going around the end if need be.
+spec fn offset(start: Int, at: Int, capacity: Int) -> Int {
+  if start <= at { at - start } else { at - start + capacity }
 }
