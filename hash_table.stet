@@ -14,8 +14,8 @@ const max_chain = 48
 
 type Slot<V: Owned + Any> { key: u64, value: V? }
 
-// At most a quarter of the slots are in use, no chain is longer than max_chain, and no vacant slot
-// lies between a key's home slot and the slot that holds it.
+// Its invariants are in is_valid. They aren't a claim on the type, since the private methods break
+// them partway through a change, so a type that holds one has to claim them.
 pub type HashTable<V: Owned + Any> {
   secret: [u8; 16],
   slots: List<Slot<V>>,
@@ -41,8 +41,15 @@ pub fn HashTable.insert(edit self, key: u64, take value: V) {
   claim identical(@value_of(key), some(old value)) and @agrees_except(key, old self)
   claim descends_from(@secret, old @secret)
 
-  if 4 * @size >= @slots.size { @rehash(2 * @slots.size) }
+  spec before = @layout()
+  if 4 * @size >= @slots.size {
+    @rehash(2 * @slots.size)
+    proof doubling_keeps_chains_short(before, @layout(), @secret)
+  }
+
+  spec grown = @layout()
   at = @place(key, value)
+  proof only_one_chain_grows(grown, key, at)
   @size += 1
 
   // Doubling the slots never lengthens a chain, so only this one can be too long.
@@ -75,6 +82,7 @@ pub fn HashTable.remove(edit self, key: u64) -> V? {
     invariant @layout()[end] is none
       and 0 < offset(gap, at, @slots.size) <= offset(gap, end, @slots.size)
     invariant key_count(@layout()) == key_count(before) - 1
+    invariant is_within(@layout(), before) and before[gap] is not none
     invariant @value_of(key) is none and @agrees_except(key, old self)
     decreases offset(at, end, @slots.size)
 
@@ -94,6 +102,7 @@ pub fn HashTable.remove(edit self, key: u64) -> V? {
   }
 
   proof closing_a_gap(@layout(), @secret, gap, at)
+  proof vacating_keeps_chains_short(before, @layout())
   @size = Size.of(@size - 1) else panic("the size counts the key that was found")
   value
 }
@@ -127,7 +136,13 @@ fn HashTable.next(self, at: Size) -> Size {
   (at + 1) & (@slots.size - 1)
 }
 
-fn HashTable.previous(self, at: Size) -> Size { (at - 1) & (@slots.size - 1) }
+fn HashTable.previous(self, at: Size) -> Size {
+  claim if at < @slots.size {
+    result == if at == 0 { @slots.size - 1 } else { at - 1 }
+  }
+
+  (at - 1) & (@slots.size - 1)
+}
 
 // How many steps forward lead from one slot to another, going around the end if need be.
 fn HashTable.distance(self, start: Size, end: Size) -> Size {
@@ -192,29 +207,52 @@ fn HashTable.place(edit self, key: u64, take value: V) -> Size {
 fn HashTable.chain_size(self, at: Size) -> Size {
   require at < @slots.size
 
+  claim every start in 0..@slots.size {
+    if starts_long_chain(@layout(), start) and offset(start, at, @slots.size) <= 48 { result > 48 }
+  }
+
   if @slots[at].value is none { return 0 }
   var before = at, after = at
-  while @slots[before].value is not none { before = @previous(before) }
-  while @slots[after].value is not none { after = @next(after) }
+  while @slots[before].value is not none {
+    invariant before < @slots.size and is_full_between(@layout(), @next(before), at) or before == at
+
+    before = @previous(before)
+  }
+
+  while @slots[after].value is not none {
+    invariant after < @slots.size and is_full_between(@layout(), at, after)
+
+    after = @next(after)
+  }
+
   @distance(@next(before), after)
 }
 
 fn HashTable.longest_chain(self) -> Size {
+  claim if result <= 48 { has_short_chains(@layout()) }
+
   var longest: Size = 0
-  for at in 0..@slots.size { longest = max(longest, @chain_size(at)) }
+  for at in 0..@slots.size {
+    invariant if longest <= 48 {
+      every start in 0..at { not starts_long_chain(@layout(), start) }
+    }
+
+    longest = max(longest, @chain_size(at))
+  }
+
   longest
 }
 
 // Places every key again under a new secret, so that the collisions found so far are of no use.
 fn HashTable.scatter(edit self) {
-  proved require @is_valid()
+  proved require @is_consistent()
 
   claim @is_valid() and @agrees_with(old self)
   claim descends_from(@secret, old @secret)
 
   spec var changes = 0
   while @longest_chain() > max_chain {
-    invariant @is_valid() and @agrees_with(old self)
+    invariant @is_consistent() and @agrees_with(old self)
     invariant changes >= 0 and @secret == secret_after(old @secret, Changes { count: changes })
 
     @secret = next_secret(@secret)
@@ -272,7 +310,10 @@ fn vacant_slots<V: Owned + Any>(count: Size) -> List<Slot<V>> {
 // The claims above are written in these terms, which are never compiled.
 
 // What every pub function relies on, and keeps true.
-pub spec fn HashTable.is_valid(self) -> Bool {
+pub spec fn HashTable.is_valid(self) -> Bool { @is_consistent() and has_short_chains(@layout()) }
+
+// Every key can be found, the size counts them, and at most a quarter of the slots are in use.
+spec fn HashTable.is_consistent(self) -> Bool {
   is_searchable(@layout(), @secret)
     and @size == key_count(@layout())
     and 4 * @size <= @slots.size
@@ -363,6 +404,18 @@ spec fn is_searchable(layout: [u64?], secret: [u8; 16]) -> Bool {
     if layout[at] is some(key) {
       is_full_between(layout, home_slot(secret, key, layout.size), at)
     }
+  }
+}
+
+spec fn has_short_chains(layout: [u64?]) -> Bool {
+  every start in 0..layout.size { not starts_long_chain(layout, start) }
+}
+
+// Whether a slot and the 48 after it are all in use. That's README.md's limit, and it's written out
+// in the claims so that raising max_chain can't loosen them.
+spec fn starts_long_chain(layout: [u64?], start: Int) -> Bool {
+  every at in 0..layout.size {
+    if offset(start, at, layout.size) <= 48 { layout[at] is not none }
   }
 }
 
