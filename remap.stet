@@ -54,6 +54,7 @@ pub unique type Table {
   pub readonly faults: u64,
 }
   claim @entries.is_valid()
+  claim every method except [add, remove] { @size() == (old self).size() }
   // No call swaps the secret for one that's easier to guess.
   claim every method {
     descends_from(@entries.current_secret(), (old @entries).current_secret())
@@ -93,6 +94,8 @@ pub fn Table.size(self) -> Size {
 pub fn Table.add(edit self, message: Message, target: Target, is_masked: Bool = false)
     fails DuplicateEntry {
   spec entry = (old self).lookup(message)
+
+  claim never panics
 
   claim fails == (entry is not none)
   claim @faults == old @faults and @size() == (old self).size() + Int(succeeds)
@@ -222,6 +225,11 @@ pub fn Table.retarget(edit self, message: Message, target: Target) fails NoEntry
 }
 
 fn StoredEntry.snapshot(self) -> Entry {
+  // Most claims see an entry through this, so it has its own.
+  claim result.target == @target
+  claim (result.status is :unmasked) == not @is_masked
+  claim (result.status is :pending) == (@pending is not none)
+
   status: Status = if @pending is not none {
     :pending
   } else if @is_masked {
