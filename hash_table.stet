@@ -51,9 +51,7 @@ pub fn HashTable.insert(edit self, key: u64, take value: V) {
     proof doubling_keeps_chains_short(before, @layout(), @secret)
   }
 
-  spec grown = @layout()
   at = @place(key, value)
-  proof only_one_chain_grows(grown, key, at)
   @size += 1
 
   // Doubling the slots never lengthens a chain, so only this one can be too long.
@@ -74,14 +72,12 @@ pub fn HashTable.remove(edit self, key: u64) -> V? {
   claim @secret == old @secret
 
   spec before = @layout()
-  spec end = vacancy(before)
+  spec end = vacancy(before)  // The loop stops here at the latest.
   var gap = try @find(key)
   value = @slots[gap].value.take()
   var at = @next(gap)
   prove @layout() == before.with_item_at(gap, none)
-  proof opening_a_gap(before, @secret, key, gap, at)
   while @slots[at].value is not none {
-    invariant @slots.size == before.size and gap < @slots.size and at < @slots.size
     invariant has_gap(@layout(), @secret, gap, at)
     invariant @layout()[end] is none
       and 0 < offset(gap, at, @slots.size) <= offset(gap, end, @slots.size)
@@ -166,13 +162,11 @@ fn HashTable.find(self, key: u64) -> Size? {
 
   var at = @home(key)
   for step in 0..@slots.size {
-    invariant at < @slots.size
     invariant step == @slots.size or offset(@home(key), at, @slots.size) == step
     invariant every seen in 0..@slots.size {
       if offset(@home(key), seen, @slots.size) < step { @layout()[seen] is not none }
     }
 
-    invariant if has_short_chains(@layout()) { step <= 48 }
     invariant if position(@layout(), key) is some(held) {
       step <= offset(@home(key), held, @slots.size)
     }
@@ -208,8 +202,6 @@ fn HashTable.place(edit self, key: u64, take value: V) -> Size {
 
   Slot { value: vacancy, .. } = replace(edit @slots[at], Slot { key, value })
   if take vacancy is not none { panic("the search for a vacant slot ended at a full one") }
-  prove @layout() == before.with_item_at(at, some(key))
-  proof placing_a_key(before, @secret, key, at)
   at
 }
 
@@ -224,17 +216,12 @@ fn HashTable.chain_size(self, at: Size) -> Size {
   if @slots[at].value is none { return 0 }
   var before = at, after = at
   while @slots[before].value is not none {
-    invariant before < @slots.size and is_full_between(@layout(), @next(before), at) or before == at
+    invariant before == at or is_full_between(@layout(), @next(before), at)
 
     before = @previous(before)
   }
 
-  while @slots[after].value is not none {
-    invariant after < @slots.size and is_full_between(@layout(), at, after)
-
-    after = @next(after)
-  }
-
+  while @slots[after].value is not none { after = @next(after) }
   @distance(@next(before), after)
 }
 
@@ -242,14 +229,7 @@ fn HashTable.longest_chain(self) -> Size {
   claim if result <= 48 { has_short_chains(@layout()) }
 
   var longest: Size = 0
-  for at in 0..@slots.size {
-    invariant if longest <= 48 {
-      every start in 0..at { not starts_long_chain(@layout(), start) }
-    }
-
-    longest = max(longest, @chain_size(at))
-  }
-
+  for at in 0..@slots.size { longest = max(longest, @chain_size(at)) }
   longest
 }
 

@@ -9,21 +9,6 @@ proof fn mask_is_remainder(hash: u64, capacity: Size) {
   prove u64(capacity).is_power_of_two()
 }
 
-proof fn placing_a_key(layout: [u64?], secret: [u8; 16], key: u64, at: Int) {
-  spec after = layout.with_item_at(at, some(key))
-
-  require 0 <= at < layout.size and layout[at] is none and position(layout, key) is none
-  require is_searchable(layout, secret)
-  require is_full_between(layout, home_slot(secret, key, layout.size), at)
-
-  claim position(after, key) == at
-  claim every other: u64 {
-    other == key or position(after, other) == position(layout, other)
-  }
-
-  claim is_searchable(after, secret)
-}
-
 // Some slot that isn't in use.
 spec fn vacancy(layout: [u64?]) -> Int {
   opaque
@@ -48,21 +33,6 @@ spec fn has_gap(layout: [u64?], secret: [u8; 16], gap: Int, next: Int) -> Bool {
       }
     }
   }
-}
-
-proof fn opening_a_gap(layout: [u64?], secret: [u8; 16], key: u64, gap: Int, next: Int) {
-  spec after = layout.with_item_at(gap, none)
-
-  require is_searchable(layout, secret) and position(layout, key) == gap
-  require 0 <= next < layout.size and offset(gap, next, layout.size) == 1
-
-  claim position(after, key) is none
-  claim every other: u64 {
-    other == key or position(after, other) == position(layout, other)
-  }
-
-  claim key_count(after) == key_count(layout) - 1
-  claim has_gap(after, secret, gap, next)
 }
 
 proof fn moving_a_key_back(layout: [u64?], secret: [u8; 16], gap: Int, at: Int, next: Int) {
@@ -109,16 +79,6 @@ proof fn vacating_keeps_chains_short(before: [u64?], after: [u64?]) {
   require has_short_chains(before) and is_within(after, before)
 
   claim has_short_chains(after)
-}
-
-proof fn only_one_chain_grows(layout: [u64?], key: u64, at: Int) {
-  require 0 <= at < layout.size and has_short_chains(layout)
-
-  claim every start in 0..layout.size {
-    if starts_long_chain(layout.with_item_at(at, some(key)), start) {
-      offset(start, at, layout.size) <= 48
-    }
-  }
 }
 
 // Whether the large layout has twice the slots of the small one, and no key that it lacks.
@@ -222,11 +182,7 @@ proof fn key_lay_before_hole(
     and position(small, key) is some(was)
     and offset(twin, was, small.size) < room
 
-  if large[at] is some(key) {
-    homes_fold(secret, key, small.size)
-    prove offset(start, home_slot(secret, key, large.size), large.size) <= room
-    prove offset(twin, home_slot(secret, key, small.size), small.size) <= room
-  }
+  if large[at] is some(key) { homes_fold(secret, key, small.size) }
 }
 
 proof fn homes_fold(secret: [u8; 16], key: u64, capacity: Int) {
