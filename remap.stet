@@ -129,6 +129,9 @@ pub fn Table.lookup(self, message: Message) -> Entry? {
   claim terminates
   claim cost.steps() <= max_search_steps
 
+  // The other claims see the table through this. It finds what's stored, in whatever slot that is.
+  claim result == @entries.value_of(message.key()).map(stored => stored.snapshot())
+
   (try @entries.get(message.key())).snapshot()
 }
 
