@@ -70,27 +70,51 @@ On a shared x86-64 machine, bench/main.stet delivers a message in about 25 ns fr
 thousand entries, and in about 100 ns from one of a million.
 
 ## What's proved
-- `lookup`, `receive`, `mask`, `unmask` and `retarget` never allocate or free, unless your `inject`
-  does. `lookup`, `mask` and `retarget` also always end, and never panic.
-- A message for which `lookup` finds no entry is counted as one fault, and is delivered nowhere.
+**Entries**
+- A new table has no entries. `add` is refused just when the message has one, and otherwise `lookup`
+  then finds the new entry. `remove` returns the entry, and `lookup` then finds none.
+- Every call leaves every other entry as it was, with any pending message, even when the table grows
+  or changes its secret.
+- `size` is the number of entries.
+
+**Delivery**
+- A message that has no entry is counted as one fault, and is delivered nowhere.
 - A message to an unmasked entry is delivered once. One to a masked entry isn't delivered, and
   leaves the entry pending.
 - Unmasking delivers once if the entry is pending, however many messages arrived, and otherwise
   delivers nothing. Masking again or retargeting keeps a pending message.
+- Once an entry is removed, nothing is delivered for its message until that arrives again, whatever
+  other calls are made, and even if the entry is added back.
 - Each delivery carries the destination and vector that its entry has at that moment.
-- `receive`, `mask`, `unmask` and `retarget` leave every other entry as it was.
 
-The proofs about `receive` and `unmask` are checked for the `inject` closures in this package. The
-compiler also checks that a pending message is never copied, and is only ever delivered or
+**Flooding**
+- After every call, no chain is longer than 48 slots, whatever the messages and the secret are. So
+  finding an entry takes one hash and at most 49 slots. That's proved as a limit on Stet's count of
+  steps, and not on time.
+- Entries are placed by SipHash-1-3 under all 16 bytes of the table's secret. That starts as the one
+  that you gave, and both halves of each later one are SipHash-2-4 values under the whole of the one
+  before.
+
+**The interrupt path**
+- `lookup`, `receive`, `mask`, `unmask`, `retarget` and `size` never allocate or free, and always
+  end, as long as the same is true of your `inject`.
+- They never panic either, unless your `inject` does, or a fault finds the 64-bit count full. That
+  count is checked at run time. `add` and `remove` never panic, and `remove` always ends.
+
+The compiler also checks that a pending message is never copied, and is only ever delivered or
 explicitly discarded.
 
-## What's only tested
-- That `lookup` finds an entry once it's added and not once it's removed, so that a removed entry's
-  pending message is never delivered, and that neither call disturbs another entry. The table is
-  compared with a plain list, and run with a million entries.
-- That colliding keys are scattered, and that no chain is longer than 48 slots. That guests can't
-  predict the placement rests on SipHash, and on your secret.
-- The counts from `size` and `close`, and sharing a table behind a lock.
+### Where the proofs stop
+- The proofs about `receive` and `unmask` are checked for the `inject` closures in this package, and
+  can't see yours.
+- `add` isn't proved to end. It tries new secrets until no chain is too long, and it's only very
+  likely that the first will do. So the limit of 48 holds because `add` checks it on every call.
+- That guests can't predict the placement, or a later secret, rests on SipHash and on your secret.
+- Running out of memory isn't covered.
 
-Two things are checked at run time, and would panic: that the count of faults fits in 64 bits, and
-the hash table's own bookkeeping in `add` and `remove`.
+## What's only tested
+- That colliding keys are spread out by a change of secret, and that ordinary keys don't cause one.
+- The count that `close` returns, and sharing a table behind a lock.
+
+The tests also compare the table with a plain list, run it with a million entries, and check its
+hashes against values from another implementation of SipHash.
