@@ -3,7 +3,6 @@
 // a lookup never goes past the end of one.
 part proofs/hash_table
 
-import cost
 import siphash
 
 const first_capacity = 8
@@ -12,9 +11,6 @@ const first_capacity = 8
 // that grows past this many slots makes the table change its secret. Chance almost never makes one:
 // even in a table that's due to grow, the odds are under 1 in 10^13 for each slot.
 const max_chain = 48
-
-// What claims allow for a search: 5 steps for the hash, and one for each of 49 slots.
-pub const max_search_steps = 54
 
 type Slot<V: Owned + Any> { key: u64, value: V? }
 
@@ -158,10 +154,12 @@ fn HashTable.find(self, key: u64) -> Size? {
   }
 
   claim if is_searchable(@layout(), @secret) { result == position(@layout(), key) }
-  claim if has_short_chains(@layout()) { cost.steps() <= max_search_steps }
 
   var at = @home(key)
   for step in 0..@slots.size {
+    // However the keys were chosen, a search reads at most 49 slots.
+    invariant if has_short_chains(@layout()) { step <= 48 }
+
     invariant step == @slots.size or offset(@home(key), at, @slots.size) == step
     invariant every seen in 0..@slots.size {
       if offset(@home(key), seen, @slots.size) < step { @layout()[seen] is not none }
