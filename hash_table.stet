@@ -90,8 +90,6 @@ pub fn HashTable.remove(edit self, key: u64) -> V? {
       prove @layout() == earlier.with_item_at(gap, earlier[at]).with_item_at(at, none)
       proof moving_a_key_back(earlier, @secret, gap, at, @next(at))
       gap = at
-    } else {
-      proof passing_a_key(earlier, @secret, gap, at, @next(at))
     }
 
     at = @next(at)

@@ -51,16 +51,6 @@ proof fn moving_a_key_back(layout: [u64?], secret: [u8; 16], gap: Int, at: Int, 
   claim has_gap(after, secret, at, next)
 }
 
-proof fn passing_a_key(layout: [u64?], secret: [u8; 16], gap: Int, at: Int, next: Int) {
-  spec n = layout.size
-
-  require has_gap(layout, secret, gap, at)
-  require 0 <= at < n and 0 <= next < n and offset(at, next, n) == 1
-  require layout[at] is some(key) and offset(gap, at, n) > offset(home_slot(secret, key, n), at, n)
-
-  claim has_gap(layout, secret, gap, next)
-}
-
 proof fn closing_a_gap(layout: [u64?], secret: [u8; 16], gap: Int, end: Int) {
   require has_gap(layout, secret, gap, end)
   require 0 <= end < layout.size and end != gap and layout[end] is none
