@@ -88,8 +88,8 @@ thousand entries, and in about 100 ns from one of a million.
 - Each delivery carries the destination and vector that its entry has at that moment.
 
 **Flooding**
-- After every call, no chain is longer than 48 slots, whatever the messages and the secret are. So the
-  search for an entry reads at most 49 slots.
+- After every call, no chain is longer than 48 slots, whatever the messages and the secret are. So
+  the search for an entry reads at most 49 slots.
 - Entries are placed by SipHash-1-3 under all 16 bytes of the table's secret. That starts as the one
   that you gave, and both halves of each later one are SipHash-2-4 values under the whole of the one
   before.
