@@ -122,6 +122,26 @@ test "an attacker who keeps finding collisions never makes a chain of over 48" {
   for n, key in keys { expect numbers.get(key) == n }
 }
 
+// No claim says that insert ends, so only this shows that it gets past a bad new secret.
+test "one insert goes on changing the secret until it finds one that has no long chain" {
+  // Each of three secrets gets 49 keys that collide under it. Those for the first are added last.
+  var keys = List<u64>(), later_secret = secret
+  for _ in 0..3 {
+    keys = roomy_table(later_secret).keys_at(0, 49) + keys
+    later_secret = next_secret(later_secret)
+  }
+
+  var numbers = roomy_table(secret)
+  for n, key in keys {
+    numbers.insert(key, n)
+    expect numbers.secret == secret or numbers.secret == later_secret
+    expect longest_run(numbers) <= 48
+  }
+
+  expect numbers.secret == later_secret
+  for n, key in keys { expect numbers.get(key) == n }
+}
+
 test "a key that joins two chains counts both, though no key is away from its home" {
   var numbers = roomy_table(secret)
   keys = List.filled_by(49, home => numbers.keys_at(home, 1)[0])
