@@ -60,14 +60,20 @@ fn main() {
 demo/main.stet is a longer example, which `stet build demo/main.stet -o tmp/demo` builds.
 
 ## Speed
-A lookup is one SipHash-1-3 and a scan of at most 49 neighboring slots, usually one or two. A guest
-might find collisions by timing its interrupts, so an `add` that would leave a longer chain places
-every entry again under a new secret, derived from the old one. That `add`, like one that makes the
-table grow, takes time in proportion to the table's size. A table takes 96 to 192 bytes for each
-entry that it held at its fullest.
+A lookup is one SipHash-1-3 and a scan along one chain, which is a run of slots that are all in use.
+It usually reads one or two slots, and at most 49. A guest might find collisions by timing its
+interrupts, so an `add` that would leave a chain of over 48 places every entry again under a new
+secret, derived from the old one.
 
 On a shared x86-64 machine, bench/main.stet delivers a message in about 25 ns from a table of a
 thousand entries, and in about 100 ns from one of a million.
+
+An `add` that changes the secret, or makes the table grow, moves every entry. With a million entries
+that takes 100 to 200 ms, and if the table is behind a lock, every interrupt waits for it.
+
+A table takes 96 to 192 bytes for each entry that it held at its fullest, and up to twice that while
+an `add` moves them. It never shrinks, and has no limit of its own, so limit how many entries each
+guest may add.
 
 ## What's proved
 **Entries**
@@ -108,11 +114,16 @@ explicitly discarded.
   can't see yours.
 - `add` isn't proved to end. It tries new secrets until no chain is too long, and it's only very
   likely that the first will do. So the limit of 48 holds because `add` checks it on every call.
-- That guests can't predict the placement, or a later secret, rests on SipHash and on your secret.
+- That guests can't predict the placement, or a later secret, rests on SipHash and on your secret. A
+  guest that learns your secret still can't make a lookup read over 49 slots, but it can make one
+  `add` take seconds.
+- The fault count isn't proved to have room, so a handler that has `must not panic` or
+  `claim never panics` has to show that `faults` is below its maximum before it calls `receive`.
 - Running out of memory isn't covered.
 
 ## What's only tested
-- That colliding keys are spread out by a change of secret, and that ordinary keys don't cause one.
+- That colliding keys are spread out by a change of secret, or by several if need be, and that
+  ordinary keys don't cause one.
 - The count that `close` returns, and sharing a table behind a lock.
 
 The tests also compare the table with a plain list, run it with a million entries, and check its
