@@ -51,6 +51,8 @@ fn main() {
 - `inject` is your code for raising a vector. It's called before the table's call returns, so the
   target can't be stale. It's part of the interrupt path, and the package's proofs can't see it, so
   put the two claims on your own handlers, as above.
+- It's your job to keep the secret hidden from every guest. The table derives each later one from
+  it, and takes no other random bytes.
 - `mask`, `unmask` and `retarget` fail with `NoEntry` if the message has none.
 - A table can't be copied or dropped, since it may hold pending messages. Call `close` on every
   path, including those that fail.
