@@ -53,6 +53,8 @@ fn main() {
   put the two claims on your own handlers, as above.
 - It's your job to keep the secret hidden from every guest. The table derives each later one from
   it, and takes no other random bytes.
+- `faults` stops at 18,446,744,073,709,551,615, so a full count means at least that many faults.
+  Later ones are still reported as `:fault`, and other messages are delivered or held as usual.
 - `mask`, `unmask` and `retarget` fail with `NoEntry` if the message has none.
 - A table can't be copied or dropped, since it may hold pending messages. Call `close` on every
   path, including those that fail.
@@ -86,7 +88,8 @@ guest may add.
 - `size` is the number of entries.
 
 **Delivery**
-- A message that has no entry is counted as one fault, and is delivered nowhere.
+- A message that has no entry is reported as a fault, and is delivered nowhere. It adds exactly one
+  to the count, unless that's full. Nothing else changes the count, and it never goes down.
 - A message to an unmasked entry is delivered once. One to a masked entry isn't delivered, and
   leaves the entry pending.
 - Unmasking delivers once if the entry is pending, however many messages arrived, and otherwise
@@ -105,8 +108,8 @@ guest may add.
 **The interrupt path**
 - `lookup`, `receive`, `mask`, `unmask`, `retarget` and `size` never allocate or free, and always
   end, as long as the same is true of your `inject`.
-- They never panic either, unless your `inject` does, or a fault finds the 64-bit count full. That
-  count is checked at run time. `add` and `remove` never panic, and `remove` always ends.
+- They never panic either, unless your `inject` does, whatever the message is and whatever came
+  before it. `add` and `remove` never panic, and `remove` always ends.
 
 The compiler also checks that a pending message is never copied, and is only ever delivered or
 explicitly discarded.
@@ -119,8 +122,6 @@ explicitly discarded.
 - That guests can't predict the placement, or a later secret, rests on SipHash and on your secret. A
   guest that learns your secret still can't make a lookup read over 49 slots, but it can make one
   `add` take seconds.
-- The fault count isn't proved to have room, so a handler that has `must not panic` or
-  `claim never panics` has to show that `faults` is below its maximum before it calls `receive`.
 - Running out of memory isn't covered.
 
 ## What's only tested

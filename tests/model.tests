@@ -1,11 +1,13 @@
 // Compares the table with a plain version that's written from the spec's words.
 import random
-import remap { Entry, Message, Outcome, Status, Table, Target }
+import remap { Entry, Message, Outcome, Status, Table, Target, table_with_faults }
+
+const full_count: u64 = 18_446_744_073_709_551_615
 
 // It counts every message that arrives while it's masked, where the table keeps only one.
 data PlainEntry { message: Message, target: Target, is_masked: Bool, arrivals: Int = 0 }
 
-data PlainTable { entries: List<PlainEntry> = [], faults: Int = 0, delivered: List<Target> = [] }
+data PlainTable { entries: List<PlainEntry> = [], faults: u64, delivered: List<Target> = [] }
 
 type Action = add(Target, Bool) | remove | receive | mask | unmask | retarget(Target)
 type Answer = done | duplicate | no_entry | removed(Entry?) | received(Outcome)
@@ -60,7 +62,7 @@ fn PlainTable.apply_without_entry(edit self, message: Message, action: Action) -
     }
     :remove => :removed(none)
     :receive => {
-      @faults += 1
+      if @faults < full_count { @faults += 1 }
       :received(:fault)
     }
     :mask | :unmask | :retarget(_) => :no_entry
@@ -85,8 +87,9 @@ fn apply(
   :done
 }
 
-fn expect_agreement(secret: [u8; 16], steps: [(Message, Action)]) {
-  var irqs = Table.new(secret), delivered = List<Target>(), plain = PlainTable {}
+fn expect_agreement(secret: [u8; 16], steps: [(Message, Action)], faults: u64 = 0) {
+  var irqs = table_with_faults(secret, faults), plain = PlainTable { faults }
+  var delivered = List<Target>()
   for (message, action) in steps {
     expect apply(edit irqs, message, action, edit delivered) == plain.apply(message, action)
     expect delivered == plain.delivered
@@ -105,6 +108,7 @@ test "it agrees on a few messages" (secret: [u8; 16], steps: List<(Small, Small,
   expect_agreement(
     secret,
     steps.map(((device, data, action)) => (Message { device, data }, action)),
+    faults: each(0, full_count - 2, full_count),
   )
 }
 
