@@ -12,6 +12,7 @@ import local/remap { Message, Table, Target }
 fn on_doorbell(edit irqs: Table, message: Message, edit raised: Target?) {
   claim never allocates
   claim never frees
+  claim never panics  // A full fault count stays full, and means at least that many faults.
 
   _ = irqs.receive(message, target => { raised = target })
 }
@@ -50,7 +51,8 @@ fn main() {
 
 - `inject` is your code for raising a vector. It's called before the table's call returns, so the
   target can't be stale. It's part of the interrupt path, and the package's proofs can't see it, so
-  put the two claims on your own handlers, as above.
+  put the three claims on your own handlers, as above. They need no precondition and no test of
+  `faults`. If your `inject` can panic, leave out `claim never panics`.
 - It's your job to keep the secret hidden from every guest. The table derives each later one from
   it, and takes no other random bytes.
 - `faults` stops at 18,446,744,073,709,551,615, so a full count means at least that many faults.
@@ -130,4 +132,5 @@ explicitly discarded.
 - The count that `close` returns, and sharing a table behind a lock.
 
 The tests also compare the table with a plain list, run it with a million entries, and check its
-hashes against values from another implementation of SipHash.
+hashes against values from another implementation of SipHash. A script proves and runs the example
+above in a project that imports the package.
