@@ -57,7 +57,8 @@ fn main() {
   it, and takes no other random bytes.
 - `faults` stops at 18,446,744,073,709,551,615, so a full count means at least that many faults.
   Later ones are still reported as `:fault`, and other messages are delivered or held as usual.
-- `mask`, `unmask` and `retarget` fail with `NoEntry` if the message has none.
+- `mask`, `unmask` and `retarget` fail with `NoEntry` if the message has none. That failure and
+  `DuplicateEntry` both have the refused message in their `message` field.
 - A table can't be copied or dropped, since it may hold pending messages. Call `close` on every
   path, including those that fail.
 - A table has no lock of its own. To share one between cores, keep it in a locked type, as
@@ -88,6 +89,8 @@ guest may add.
 - Every call leaves every other entry as it was, with any pending message, even when the table grows
   or changes its secret.
 - `size` is the number of entries.
+- `NoEntry` and `DuplicateEntry` carry the very message that the call was given, with all 32 bits of
+  its device and of its data.
 
 **Delivery**
 - A message that has no entry is reported as a fault, and is delivered nowhere. It adds exactly one
@@ -129,7 +132,7 @@ explicitly discarded.
 ## What's only tested
 - That colliding keys are spread out by a change of secret, or by several if need be, and that
   ordinary keys don't cause one.
-- The count that `close` returns, and sharing a table behind a lock.
+- The text of a refusal, the count that `close` returns, and sharing a table behind a lock.
 
 The tests also compare the table with a plain list, run it with a million entries, and check its
 hashes against values from another implementation of SipHash. A script proves and runs the example

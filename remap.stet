@@ -98,6 +98,7 @@ pub fn Table.add(edit self, message: Message, target: Target, is_masked: Bool = 
   claim never panics
 
   claim fails == (entry is not none)
+  claim if fails DuplicateEntry(refusal) { refusal.message == message }
   claim @faults == old @faults and @size() == (old self).size() + Int(succeeds)
   claim @lookup(message)
     == (entry else Entry { target, status: if is_masked { :masked } else { :unmasked } })
@@ -177,6 +178,7 @@ pub fn Table.mask(edit self, message: Message) fails NoEntry {
   claim terminates
 
   claim fails == (entry is none)
+  claim if fails NoEntry(refusal) { refusal.message == message }
   claim @lookup(message)
     == if entry?.status == :unmasked { with_status(entry, :masked) } else { entry }
   claim @agrees_except(message, old self) and @faults == old @faults
@@ -195,6 +197,7 @@ pub fn Table.unmask(edit self, message: Message, inject: fn(Target)) fails NoEnt
   claim terminates
 
   claim fails == (entry is none)
+  claim if fails NoEntry(refusal) { refusal.message == message }
   claim deliver.calls.size == Int(entry?.status == :pending)
   claim before deliver(target, _) { target == entry?.target }
   claim @lookup(message) == with_status(entry, :unmasked)
@@ -217,6 +220,7 @@ pub fn Table.retarget(edit self, message: Message, target: Target) fails NoEntry
   claim terminates
 
   claim fails == (entry is none)
+  claim if fails NoEntry(refusal) { refusal.message == message }
   claim @lookup(message) == entry.map(found => Entry { ..found, target })
   claim @agrees_except(message, old self) and @faults == old @faults
 

@@ -165,6 +165,32 @@ test "masking or unmasking a message with no entry is refused, and isn't a fault
 
 expect "{NoEntry { message: disk }}" == "device 256 has no entry for data 1"
 
+// Its device and its data both use their top bit, so a refusal that cut either would show it.
+const wide = Message { device: 4_294_967_294, data: 2_147_549_699 }
+
+test "a call that finds no entry names the whole message" {
+  with_table((edit irqs) => {
+    expect irqs.mask(wide) fails NoEntry { message: wide }
+    expect irqs.release(wide) fails NoEntry { message: wide }
+    expect irqs.retarget(wide, first) fails NoEntry { message: wide }
+    expect irqs.faults == 0
+  })
+}
+
+expect "{NoEntry { message: wide }}" == "device 4294967294 has no entry for data 2147549699"
+
+test "a refused add names the whole message, and leaves its entry pending" {
+  with_table((edit irqs) => {
+    irqs.add(wide, first, is_masked: true)
+    expect irqs.ring(wide) == (:held, [])
+    expect irqs.add(wide, second) fails DuplicateEntry { message: wide }
+    expect irqs.lookup(wide) == Entry { target: first, status: :pending }
+  })
+}
+
+expect "{DuplicateEntry { message: wide }}"
+  == "device 4294967294 already has an entry for data 2147549699"
+
 test "pending messages outlast the table's growth and their neighbors' removal" {
   messages = List.filled_by(1000, n => Message { device: 1, data: u32(n) })
   with_table((edit irqs) => {

@@ -10,7 +10,7 @@ data PlainEntry { message: Message, target: Target, is_masked: Bool, arrivals: I
 data PlainTable { entries: List<PlainEntry> = [], faults: u64, delivered: List<Target> = [] }
 
 type Action = add(Target, Bool) | remove | receive | mask | unmask | retarget(Target)
-type Answer = done | duplicate | no_entry | removed(Entry?) | received(Outcome)
+type Answer = done | duplicate(Message) | no_entry(Message) | removed(Entry?) | received(Outcome)
 
 fn PlainTable.lookup(self, message: Message) -> Entry? {
   entry = try @entries.first_where(entry => entry.message == message)
@@ -28,7 +28,7 @@ fn PlainTable.apply(edit self, message: Message, action: Action) -> Answer {
     else return @apply_without_entry(message, action)
 
   match action {
-    :add(_, _) => return :duplicate
+    :add(_, _) => return :duplicate(message)
     :remove => {
       entry = @lookup(message)
       @entries.remove(at)
@@ -65,7 +65,7 @@ fn PlainTable.apply_without_entry(edit self, message: Message, action: Action) -
       if @faults < full_count { @faults += 1 }
       :received(:fault)
     }
-    :mask | :unmask | :retarget(_) => :no_entry
+    :mask | :unmask | :retarget(_) => :no_entry(message)
   }
 }
 
@@ -76,12 +76,16 @@ fn apply(
   edit delivered: List<Target>,
 ) -> Answer {
   match action {
-    :add(target, is_masked) => irqs.add(message, target, is_masked) catch _ { return :duplicate }
+    :add(target, is_masked) => irqs.add(message, target, is_masked) catch e {
+      return :duplicate(e.message)
+    }
     :remove => return :removed(irqs.remove(message))
     :receive => return :received(irqs.receive(message, target => delivered.push(target)))
-    :mask => irqs.mask(message) catch _ { return :no_entry }
-    :unmask => irqs.unmask(message, target => delivered.push(target)) catch _ { return :no_entry }
-    :retarget(target) => irqs.retarget(message, target) catch _ { return :no_entry }
+    :mask => irqs.mask(message) catch e { return :no_entry(e.message) }
+    :unmask => irqs.unmask(message, target => delivered.push(target)) catch e {
+      return :no_entry(e.message)
+    }
+    :retarget(target) => irqs.retarget(message, target) catch e { return :no_entry(e.message) }
   }
 
   :done
@@ -110,6 +114,10 @@ test "it agrees on a few messages" (secret: [u8; 16], steps: List<(Small, Small,
     steps.map(((device, data, action)) => (Message { device, data }, action)),
     faults: each(0, full_count - 2, full_count),
   )
+}
+
+test "it agrees on any one message" (secret: [u8; 16], message: Message, actions: List<Action>) {
+  expect_agreement(secret, actions.map(action => (message, action)))
 }
 
 test "it agrees on a long run, in which the table grows" (secret: [u8; 16], seed: u64) {
