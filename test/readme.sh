@@ -27,7 +27,8 @@ may_panic='s/raised = target/if target.vector > 255 { panic("no such vector") };
 expect_success "$may_panic; /claim never panics/d"
 
 sed "$may_panic" example.txt > src/main.stet
-if report=$(stet prove 2>&1) || ! echo "$report" | grep -q 'claim is false, because a call panics'; then
+verdict='claim is false, because a call panics'
+if report=$(stet prove 2>&1) || ! echo "$report" | grep -q "$verdict"; then
   echo 'expected the claim to be false for an inject that can panic'
   echo "$report"
   exit 1
