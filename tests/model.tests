@@ -1,6 +1,6 @@
 // Compares the table with a plain version that's written from the spec's words.
 import random
-import remap { Entry, Message, Outcome, Status, Table, Target, table_with_faults }
+import remap { Entry, ListedEntry, Message, Outcome, Status, Table, Target, table_with_faults }
 
 const full_count: u64 = 18_446_744_073_709_551_615
 
@@ -12,15 +12,31 @@ data PlainTable { entries: List<PlainEntry> = [], faults: u64, delivered: List<T
 type Action = add(Target, Bool) | remove | receive | mask | unmask | retarget(Target)
 type Answer = done | duplicate(Message) | no_entry(Message) | removed(Entry?) | received(Outcome)
 
-fn PlainTable.lookup(self, message: Message) -> Entry? {
-  entry = try @entries.first_where(entry => entry.message == message)
-  status: Status = match (entry.is_masked, entry.arrivals) {
+fn PlainTable.status(self, entry: PlainEntry) -> Status {
+  match (entry.is_masked, entry.arrivals) {
     (false, _) => :unmasked
     (true, 0) => :masked
     (true, _) => :pending
   }
+}
 
-  Entry { target: entry.target, status }
+fn PlainTable.lookup(self, message: Message) -> Entry? {
+  entry = try @entries.first_where(entry => entry.message == message)
+  Entry { target: entry.target, status: @status(entry) }
+}
+
+fn PlainTable.has_own_mask(self, message: Message) -> Bool? {
+  @entries.first_where(entry => entry.message == message)?.is_masked
+}
+
+// The entries are kept in the order in which they were added.
+fn PlainTable.list(self, device: u32) -> List<ListedEntry> {
+  @entries.filter(entry => entry.message.device == device).map(entry => ListedEntry {
+    data: entry.message.data,
+    target: entry.target,
+    status: @status(entry),
+    has_own_mask: entry.is_masked,
+  })
 }
 
 fn PlainTable.apply(edit self, message: Message, action: Action) -> Answer {
@@ -91,17 +107,27 @@ fn apply(
   :done
 }
 
+// Compares all that can be asked about a message and its device.
+fn expect_same_answers(irqs: Table, plain: PlainTable, message: Message) {
+  expect irqs.lookup(message) == plain.lookup(message)
+  expect irqs.has_own_mask(message) == plain.has_own_mask(message)
+
+  var listed = List<ListedEntry>()
+  irqs.list_device(message.device, entry => listed.push(entry))
+  expect listed == plain.list(message.device) and irqs.device_size(message.device) == listed.size
+}
+
 fn expect_agreement(secret: [u8; 16], steps: [(Message, Action)], faults: u64 = 0) {
   var irqs = table_with_faults(secret, faults), plain = PlainTable { faults }
   var delivered = List<Target>()
   for (message, action) in steps {
     expect apply(edit irqs, message, action, edit delivered) == plain.apply(message, action)
     expect delivered == plain.delivered
-    expect irqs.lookup(message) == plain.lookup(message)
+    expect_same_answers(irqs, plain, message)
     expect irqs.size() == plain.entries.size and irqs.faults == plain.faults
   }
 
-  for (message, _) in steps { expect irqs.lookup(message) == plain.lookup(message) }
+  for (message, _) in steps { expect_same_answers(irqs, plain, message) }
   expect irqs.close() == plain.entries.count(entry => entry.arrivals > 0)
 }
 
