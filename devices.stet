@@ -5,10 +5,10 @@ import ./hash_table { HashTable }
 
 // A device's entries are a doubly linked list, in the order in which they were added. A link is an
 // entry's data, and not its slot, since entries move. The two ends mean nothing if the size is 0.
-pub data Device { size: Size = 0, oldest: u32 = 0, newest: u32 = 0 }
+pub data Device { is_masked: Bool = false, size: Size = 0, oldest: u32 = 0, newest: u32 = 0 }
 
 // Whether it's like a device that was never seen.
-pub fn Device.is_blank(self) -> Bool { @size == 0 }
+pub fn Device.is_blank(self) -> Bool { @size == 0 and not @is_masked }
 
 // A blank device isn't stored, so devices that come and go leave nothing behind.
 pub type Devices { stored: HashTable<Device> }

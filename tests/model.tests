@@ -7,13 +7,33 @@ const full_count: u64 = 18_446_744_073_709_551_615
 // It counts every message that arrives while it's masked, where the table keeps only one.
 data PlainEntry { message: Message, target: Target, is_masked: Bool, arrivals: Int = 0 }
 
-data PlainTable { entries: List<PlainEntry> = [], faults: u64, delivered: List<Target> = [] }
+data PlainTable {
+  entries: List<PlainEntry> = [],
+  masked_devices: Set<u32> = Set(),
+  faults: u64,
+  delivered: List<Target> = [],
+}
 
-type Action = add(Target, Bool) | remove | receive | mask | unmask | retarget(Target)
+// An action on a whole device ignores its message's data.
+type DeviceAction = mask | unmask
+
+type Action =
+  | add(Target, Bool)
+  | remove
+  | receive
+  | mask
+  | unmask
+  | retarget(Target)
+  | device(DeviceAction)
+
 type Answer = done | duplicate(Message) | no_entry(Message) | removed(Entry?) | received(Outcome)
 
+fn PlainTable.holds(self, entry: PlainEntry) -> Bool {
+  entry.is_masked or @masked_devices.has(entry.message.device)
+}
+
 fn PlainTable.status(self, entry: PlainEntry) -> Status {
-  match (entry.is_masked, entry.arrivals) {
+  match (@holds(entry), entry.arrivals) {
     (false, _) => :unmasked
     (true, 0) => :masked
     (true, _) => :pending
@@ -50,7 +70,7 @@ fn PlainTable.apply(edit self, message: Message, action: Action) -> Answer {
       @entries.remove(at)
       return :removed(entry)
     }
-    :receive if @entries[at].is_masked => {
+    :receive if @holds(@entries[at]) => {
       @entries[at].arrivals += 1
       return :received(:held)
     }
@@ -60,11 +80,11 @@ fn PlainTable.apply(edit self, message: Message, action: Action) -> Answer {
     }
     :mask => @entries[at].is_masked = true
     :unmask => {
-      if @entries[at].arrivals > 0 { @delivered.push(@entries[at].target) }
       @entries[at].is_masked = false
-      @entries[at].arrivals = 0
+      @deliver_released()
     }
     :retarget(target) => @entries[at].target = target
+    :device(whole) => return @apply_to_device(message.device, whole)
   }
 
   :done
@@ -82,6 +102,29 @@ fn PlainTable.apply_without_entry(edit self, message: Message, action: Action) -
       :received(:fault)
     }
     :mask | :unmask | :retarget(_) => :no_entry(message)
+    :device(whole) => @apply_to_device(message.device, whole)
+  }
+}
+
+fn PlainTable.apply_to_device(edit self, device: u32, action: DeviceAction) -> Answer {
+  match action {
+    :mask => @masked_devices.add(device)
+    :unmask => {
+      @masked_devices.swap_remove(device)
+      @deliver_released()
+    }
+  }
+
+  :done
+}
+
+// Delivers once for each entry that had arrivals, and that no mask holds any more.
+fn PlainTable.deliver_released(edit self) {
+  for at in 0..@entries.size {
+    if @entries[at].arrivals > 0 and not @holds(@entries[at]) {
+      @delivered.push(@entries[at].target)
+      @entries[at].arrivals = 0
+    }
   }
 }
 
@@ -102,6 +145,8 @@ fn apply(
       return :no_entry(e.message)
     }
     :retarget(target) => irqs.retarget(message, target) catch e { return :no_entry(e.message) }
+    :device(:mask) => irqs.mask_device(message.device)
+    :device(:unmask) => irqs.unmask_device(message.device, target => delivered.push(target))
   }
 
   :done
@@ -111,6 +156,7 @@ fn apply(
 fn expect_same_answers(irqs: Table, plain: PlainTable, message: Message) {
   expect irqs.lookup(message) == plain.lookup(message)
   expect irqs.has_own_mask(message) == plain.has_own_mask(message)
+  expect irqs.is_device_masked(message.device) == plain.masked_devices.has(message.device)
 
   var listed = List<ListedEntry>()
   irqs.list_device(message.device, entry => listed.push(entry))
@@ -151,13 +197,15 @@ test "it agrees on a long run, in which the table grows" (secret: [u8; 16], seed
   for step in 0..1500 {
     message = Message { device: u32(rng.below(4)), data: u32(rng.below(20)) }
     target = Target { destination: u32(step), vector: u32(rng.below(256)) }
-    action: Action = match rng.below(9) {
+    action: Action = match rng.below(11) {
       0 => :add(target, false)
       1 => :add(target, true)
       2 => :remove
       3 | 4 => :mask
       5 => :unmask
       6 => :retarget(target)
+      7 => :device(:mask)
+      8 => :device(:unmask)
       else => :receive
     }
 

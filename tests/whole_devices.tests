@@ -1,5 +1,5 @@
 // The calls that take a device's number.
-import remap { ListedEntry, Message, Outcome, Status, Table, Target }
+import remap { Entry, ListedEntry, Message, Outcome, Status, Table, Target }
 
 fn message(device: u32, data: u32) -> Message { Message { device, data } }
 fn to(destination: u32, vector: u32) -> Target { Target { destination, vector } }
@@ -21,6 +21,19 @@ fn send(edit irqs: Table, device: u32, data: u32) -> (Outcome, List<Target>) {
   (outcome, delivered)
 }
 
+// Unmasks an entry, and returns all that it delivered.
+fn release(edit irqs: Table, device: u32, data: u32) -> List<Target> {
+  var delivered = List<Target>()
+  irqs.unmask(message(device, data), target => delivered.push(target))
+  delivered
+}
+
+fn release_device(edit irqs: Table, device: u32) -> List<Target> {
+  var delivered = List<Target>()
+  irqs.unmask_device(device, target => delivered.push(target))
+  delivered
+}
+
 // Runs a test on an empty table, and returns what closing it does.
 fn with_table<E>(body: fn(edit Table) fails E) -> Size fails E {
   var irqs = Table.new([7; 16])
@@ -30,6 +43,69 @@ fn with_table<E>(body: fn(edit Table) fails E) -> Size fails E {
   }
 
   irqs.close()
+}
+
+test "unmasking a device delivers what only its mask held, oldest first" {
+  expect 0 == with_table((edit irqs) => {
+    irqs.add(message(1, 7), to(0, 65))
+    irqs.add(message(1, 3), to(1, 66))
+    irqs.add(message(1, 5), to(2, 67), is_masked: true)
+    irqs.add(message(2, 7), to(3, 68))
+    for _ in 0..2 { irqs.mask_device(1) }
+    for data in [3, 3, 5, 7] { expect send(edit irqs, 1, u32(data)) == (:held, []) }
+    expect send(edit irqs, 2, 7) == (:delivered, [to(3, 68)])
+    expect release_device(edit irqs, 1) == [to(0, 65), to(1, 66)]
+    expect release_device(edit irqs, 1) == []
+    expect irqs.lookup(message(1, 5))?.status == :pending
+    expect release(edit irqs, 1, 5) == [to(2, 67)]
+  })
+}
+
+test "an entry that's unmasked while its device is masked keeps its message for the device" {
+  expect 0 == with_table((edit irqs) => {
+    irqs.add(message(1, 1), to(0, 65), is_masked: true)
+    expect send(edit irqs, 1, 1) == (:held, [])
+    irqs.mask_device(1)
+    expect release(edit irqs, 1, 1) == []
+    expect irqs.lookup(message(1, 1))?.status == :pending
+    expect irqs.has_own_mask(message(1, 1)) == false
+    irqs.retarget(message(1, 1), to(2, 80))
+    expect send(edit irqs, 1, 1) == (:held, [])
+    expect release_device(edit irqs, 1) == [to(2, 80)]
+    expect irqs.lookup(message(1, 1))?.status == :unmasked
+  })
+}
+
+test "an entry that's masked while its device is keeps its message after the device is unmasked" {
+  expect 0 == with_table((edit irqs) => {
+    irqs.add(message(1, 1), to(0, 65))
+    irqs.mask_device(1)
+    expect send(edit irqs, 1, 1) == (:held, [])
+    irqs.mask(message(1, 1))
+    expect release_device(edit irqs, 1) == []
+    expect irqs.lookup(message(1, 1))?.status == :pending
+    expect irqs.has_own_mask(message(1, 1)) == true
+    expect release(edit irqs, 1, 1) == [to(0, 65)]
+  })
+}
+
+test "a device's mask needs no entries, covers later ones, and outlasts them" {
+  device: u32 = 4_294_967_295
+  expect 0 == with_table((edit irqs) => {
+    irqs.mask_device(device)
+    expect irqs.size() == 0
+    expect send(edit irqs, device, 0) == (:fault, [])
+    irqs.add(message(device, 0), to(1, 70))
+    expect irqs.lookup(message(device, 0))?.status == :masked
+    expect irqs.has_own_mask(message(device, 0)) == false
+    expect send(edit irqs, device, 0) == (:held, [])
+    expect irqs.remove(message(device, 0)) == Entry { target: to(1, 70), status: :pending }
+    expect irqs.is_device_masked(device) and irqs.device_size(device) == 0
+    irqs.add(message(device, 0), to(1, 70))
+    expect release_device(edit irqs, device) == []
+    expect send(edit irqs, device, 0) == (:delivered, [to(1, 70)])
+    expect irqs.faults == 1
+  })
 }
 
 test "a device is listed oldest first, and only removing an entry and adding it again moves it" {
@@ -49,7 +125,8 @@ test "a device is listed oldest first, and only removing an entry and adding it 
       listed(9, to(1, 68), :unmasked),
     ]
 
-    expect irqs.device_size(8) == 0 and list(irqs, 8) == []
+    expect not irqs.is_device_masked(8) and irqs.device_size(8) == 0 and list(irqs, 8) == []
+    expect release_device(edit irqs, 8) == []
     expect irqs.faults == 0
   })
 }
