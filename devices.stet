@@ -26,7 +26,7 @@ pub fn Devices.put(edit self, number: u32, device: Device) {
   stored = device
 }
 
-// Changes a device that isn't blank, and forgets it if it now is. Unlike put, it never allocates.
+// Forgets a device if it's now blank, and otherwise changes one that's stored. It never allocates.
 pub fn Devices.update(edit self, number: u32, device: Device) {
   if device.is_blank() {
     _ = @stored.remove(number)

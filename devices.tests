@@ -10,6 +10,8 @@ test "a device is only stored while it isn't blank" {
   expect devices.get(5) == Device {} and devices.stored.size == 0
 }
 
+pub fn stored_count(devices: Devices) -> Size { devices.stored.size }
+
 // The order in which 32 numbers are stored, which is all that shows where they were placed.
 fn placement(take stored: HashTable<Device>) -> List<u32> {
   for number in 0..32 {

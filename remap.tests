@@ -1,3 +1,5 @@
+import ./devices { stored_count }
+
 const secret: [u8; 16] = [7; 16]
 const disk = Message { device: 0x0100, data: 1 }
 const network = Message { device: 0x0200, data: 1 }
@@ -254,4 +256,25 @@ test "changing any one bit of the secret moves the entries" {
   }
 
   expect placements.size == 128
+}
+
+test "a device leaves nothing behind, however it goes" {
+  with_table((edit irqs) => {
+    irqs.add(disk, first)
+    irqs.mask_device(disk.device)
+    expect stored_count(irqs.devices) == 1
+    match each(0..3) {
+      0 => _ = irqs.unplug(disk.device)
+      1 => {
+        _ = irqs.remove(disk)
+        irqs.unmask_device(disk.device, _ => {})
+      }
+      else => {
+        irqs.unmask_device(disk.device, _ => {})
+        _ = irqs.remove(disk)
+      }
+    }
+
+    expect stored_count(irqs.devices) == 0
+  })
 }

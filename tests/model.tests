@@ -15,7 +15,7 @@ data PlainTable {
 }
 
 // An action on a whole device ignores its message's data.
-type DeviceAction = mask | unmask
+type DeviceAction = mask | unmask | unplug
 
 type Action =
   | add(Target, Bool)
@@ -26,7 +26,13 @@ type Action =
   | retarget(Target)
   | device(DeviceAction)
 
-type Answer = done | duplicate(Message) | no_entry(Message) | removed(Entry?) | received(Outcome)
+type Answer =
+  | done
+  | duplicate(Message)
+  | no_entry(Message)
+  | removed(Entry?)
+  | received(Outcome)
+  | unplugged(Int)
 
 fn PlainTable.holds(self, entry: PlainEntry) -> Bool {
   entry.is_masked or @masked_devices.has(entry.message.device)
@@ -113,6 +119,12 @@ fn PlainTable.apply_to_device(edit self, device: u32, action: DeviceAction) -> A
       @masked_devices.swap_remove(device)
       @deliver_released()
     }
+    :unplug => {
+      dropped = @entries.count(entry => entry.message.device == device and entry.arrivals > 0)
+      @entries.retain(entry => entry.message.device != device)
+      @masked_devices.swap_remove(device)
+      return :unplugged(dropped)
+    }
   }
 
   :done
@@ -147,6 +159,7 @@ fn apply(
     :retarget(target) => irqs.retarget(message, target) catch e { return :no_entry(e.message) }
     :device(:mask) => irqs.mask_device(message.device)
     :device(:unmask) => irqs.unmask_device(message.device, target => delivered.push(target))
+    :device(:unplug) => return :unplugged(irqs.unplug(message.device))
   }
 
   :done
@@ -205,7 +218,7 @@ test "it agrees on a long run, in which the table grows" (secret: [u8; 16], seed
       5 => :unmask
       6 => :retarget(target)
       7 => :device(:mask)
-      8 => :device(:unmask)
+      8 => :device(if rng.below(10) == 0 { :unplug } else { :unmask })
       else => :receive
     }
 

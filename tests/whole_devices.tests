@@ -126,8 +126,27 @@ test "a device is listed oldest first, and only removing an entry and adding it 
     ]
 
     expect not irqs.is_device_masked(8) and irqs.device_size(8) == 0 and list(irqs, 8) == []
-    expect release_device(edit irqs, 8) == []
+    expect release_device(edit irqs, 8) == [] and irqs.unplug(8) == 0
     expect irqs.faults == 0
+  })
+}
+
+test "unplugging drops one device's entries, mask and pending messages, and no other's" {
+  expect 1 == with_table((edit irqs) => {
+    irqs.add(message(1, 1), to(0, 65))
+    irqs.add(message(1, 2), to(0, 66), is_masked: true)
+    irqs.add(message(1, 3), to(0, 67))
+    irqs.add(message(2, 1), to(1, 68))
+    irqs.mask_device(1)
+    irqs.mask_device(2)
+    expect send(edit irqs, 1, 1) == (:held, []) and send(edit irqs, 1, 2) == (:held, [])
+    expect send(edit irqs, 2, 1) == (:held, [])
+    expect irqs.unplug(1) == 2
+    expect irqs.size() == 1 and not irqs.is_device_masked(1) and irqs.is_device_masked(2)
+    expect send(edit irqs, 1, 3) == (:fault, [])
+    irqs.add(message(1, 1), to(2, 69))
+    expect irqs.lookup(message(1, 1))?.status == :unmasked
+    expect release_device(edit irqs, 1) == []
   })
 }
 
