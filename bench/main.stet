@@ -55,6 +55,45 @@ fn measure(edit irqs: Table, size: Int) {
   Console.print("{size.with_commas()} entries: {add}, {deliver}, {fault}, {hold}, {remove}")
 }
 
+// The calls on a whole device are timed for each entry that they go through.
+fn measure_devices(edit irqs: Table, size: Int) {
+  devices = size.ceil_div(2048)
+  for n in 0..size {
+    irqs.add(message(n), Target { destination: 0, vector: u32(n) })
+  }
+
+  var listed = 0, delivered = 0, dropped = 0
+  mask = time("mask", size, () => {
+    for device in 0..devices { irqs.mask_device(u32(device)) }
+  })
+
+  for n in 0..size {
+    _ = irqs.receive(message(n), _ => {})
+  }
+
+  list = time("list", size, () => {
+    for device in 0..devices {
+      irqs.list_device(u32(device), _ => { listed += 1 })
+    }
+  })
+
+  unmask = time("unmask", size, () => {
+    for device in 0..devices {
+      irqs.unmask_device(u32(device), _ => { delivered += 1 })
+    }
+  })
+
+  unplug = time("unplug", size, () => {
+    for device in 0..devices { dropped += irqs.unplug(u32(device)) }
+  })
+
+  if listed != size or delivered != size or dropped != 0 or irqs.size() != 0 {
+    panic("the table's answers were wrong")
+  }
+
+  Console.print("  whole devices, for each entry: {mask}, {list}, {unmask}, {unplug}")
+}
+
 fn main() {
   var secret = [u8(0); 16]
   secret.copy_from(Random.bytes(16))
@@ -63,6 +102,7 @@ fn main() {
   for size in [1 << 10, 1 << 16, 1 << 20] {
     var irqs = Table.new(secret)
     measure(edit irqs, size) catch e { panic("{e}") }
+    measure_devices(edit irqs, size) catch e { panic("{e}") }
     _ = irqs.close()
   }
 }

@@ -1,0 +1,95 @@
+// Checks that a call on a device doesn't slow down with the table's size, and that adding or
+// removing an entry doesn't slow down with its device's. The time limits are the ticket's.
+import random
+import remap { Message, Table, Target }
+
+const target = Target { destination: 0, vector: 65 }
+
+fn expect_within<E>(limit: Duration, name: Str, work: fn() fails E) fails E {
+  start = Clock.monotonic()
+  work()
+  time = Clock.monotonic() - start
+  Console.print("{name}: {time}")
+  if time >= limit { panic("{name} took {time}") }
+}
+
+fn many_devices(edit irqs: Table) {
+  for device in 0..=512 {
+    for data in 0..if device == 512 { 4 } else { 2048 } {
+      irqs.add(Message { device: u32(device), data: u32(data) }, target)
+    }
+  }
+
+  var delivered = 0
+  expect_within(1s, "masking and unmasking a small device", () => {
+    for round in 0..100_000 {
+      irqs.mask_device(512)
+      outcome = irqs.receive(Message { device: 512, data: u32(round % 4) }, _ => {})
+      if outcome is not :held { panic("a masked device's message wasn't held") }
+      irqs.unmask_device(512, _ => { delivered += 1 })
+    }
+  })
+
+  if delivered != 100_000 { panic("{delivered} interrupts were delivered") }
+  expect_within(2s, "unplugging 512 devices", () => {
+    for device in 0..512 { _ = irqs.unplug(u32(device)) }
+  })
+
+  if irqs.size() != 4 { panic("{irqs.size()} entries were left") }
+}
+
+fn one_large_device(edit irqs: Table) {
+  messages = List.filled_by(1_000_000, data => Message { device: 1, data: u32(data) })
+  var shuffled = copy messages, rng = random.new(1)
+  rng.shuffle(edit shuffled)
+  expect_within(5s, "adding and removing a million entries", () => {
+    for message in messages { irqs.add(message, target) }
+    for message in shuffled {
+      if irqs.remove(message) is none { panic("an entry was lost") }
+    }
+  })
+
+  if irqs.device_size(1) != 0 { panic("{irqs.device_size(1)} entries were left") }
+}
+
+// Every call on a device that has a million pending entries, which it delivers and then drops.
+fn whole_large_device(edit irqs: Table) {
+  size = 1_000_000
+  for data in reverse 0..size {
+    irqs.add(Message { device: 1, data: u32(data) }, Target { destination: 0, vector: u32(data) })
+  }
+
+  hold_all(edit irqs, size)
+  var listed = 0, delivered = 0
+  irqs.list_device(1, entry => {
+    listed += 1
+    if entry.data != size - listed or entry.status is not :pending { panic("a listing was wrong") }
+  })
+
+  irqs.unmask_device(1, raised => {
+    delivered += 1
+    if raised.vector != size - delivered { panic("a delivery was out of order") }
+  })
+
+  hold_all(edit irqs, size)
+  if listed != size or delivered != size or irqs.unplug(1) != size { panic("an entry was missed") }
+}
+
+fn hold_all(edit irqs: Table, size: Int) {
+  irqs.mask_device(1)
+  for data in 0..size {
+    _ = irqs.receive(Message { device: 1, data: u32(data) }, _ => panic("it wasn't held"))
+  }
+}
+
+fn with_table<E>(body: fn(edit Table) fails E) {
+  var irqs = Table.new([7; 16])
+  body(edit irqs) catch _ { panic("an add was refused") }
+  if irqs.close() != 0 { panic("a message was still pending") }
+}
+
+fn main() {
+  with_table((edit irqs) => many_devices(edit irqs))
+  with_table((edit irqs) => one_large_device(edit irqs))
+  with_table((edit irqs) => whole_large_device(edit irqs))
+}
