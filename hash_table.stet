@@ -117,7 +117,7 @@ pub fn HashTable.into_values(take self) -> List<V> {
 fn HashTable.home(self, key: u64) -> Size {
   claim result == home_slot(@secret, key, @slots.size)
 
-  hash = siphash.siphash13(@secret, key, [])
+  hash = hash_key(@secret, key)
   proof mask_is_remainder(hash, @slots.size)
   Int(hash & u64(@slots.size - 1))
 }
@@ -271,6 +271,10 @@ fn HashTable.rehash(edit self, capacity: Size) {
     if take value is some(found) { _ = @place(key, found) }
   }
 }
+
+// This isn't generic, so SipHash has one caller however many kinds of table there are. It's then
+// compiled for a key of just 8 bytes, which makes a delivery faster.
+fn hash_key(secret: [u8; 16], key: u64) -> u64 { siphash.siphash13(secret, key, []) }
 
 // Derives a secret that can't be predicted without the old one, so the table needs no random
 // source.
