@@ -7,7 +7,7 @@ test "a device is only stored while it isn't blank" {
   devices.update(5, Device { size: 3 })
   expect devices.get(5).size == 3 and devices.stored.size == 1
   devices.update(5, Device { size: 0, oldest: 9, newest: 9 })
-  expect devices.get(5) == Device {} and devices.stored.size == 0
+  expect devices.get(5).is_blank() and devices.stored.size == 0
 }
 
 pub fn stored_count(devices: Devices) -> Size { devices.stored.size }

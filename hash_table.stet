@@ -66,6 +66,7 @@ pub fn HashTable.remove(edit self, key: u64) -> V? {
   claim @is_valid() and @size == old @size - Int(result is not none)
   claim @value_of(key) is none and @agrees_except(key, old self)
   claim @secret == old @secret
+  claim if result is none { identical(self, old self) }
 
   spec before = @layout()
   spec end = vacancy(before)  // The loop stops here at the latest.

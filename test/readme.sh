@@ -22,14 +22,17 @@ expect_success() {
 grep -q 'claim never panics' example.txt
 expect_success ''
 
+# The table's own panics are out of reach, even for an importer that allows none.
+expect_success '1i must not panic'
+
 # An inject that can panic is allowed, but its handler can't then claim that it never does.
 may_panic='s/raised = target/if target.vector > 255 { panic("no such vector") }; &/'
 expect_success "$may_panic; /claim never panics/d"
 
 sed "$may_panic" example.txt > src/main.stet
-verdict='claim is false, because a call panics'
+verdict="couldn't rule out the panic at line 9 (in .on_doorbell.)"
 if report=$(stet prove 2>&1) || ! echo "$report" | grep -q "$verdict"; then
-  echo 'expected the claim to be false for an inject that can panic'
+  echo 'expected the claim to be refused for an inject that can panic'
   echo "$report"
   exit 1
 fi

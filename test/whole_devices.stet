@@ -78,7 +78,8 @@ fn whole_large_device(edit irqs: Table) {
 fn hold_all(edit irqs: Table, size: Int) {
   irqs.mask_device(1)
   for data in 0..size {
-    _ = irqs.receive(Message { device: 1, data: u32(data) }, _ => panic("it wasn't held"))
+    outcome = irqs.receive(Message { device: 1, data: u32(data) }, _ => {})
+    if outcome is not :held { panic("a masked device's message wasn't held") }
   }
 }
 
