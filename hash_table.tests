@@ -77,7 +77,7 @@ fn roomy_table(table_secret: [u8; 16]) -> HashTable<Int> {
 }
 
 // The most slots in a row that are in use, counted without the table's own methods.
-fn longest_run(numbers: HashTable<Int>) -> Int {
+pub fn longest_run<V: Owned + Copy>(numbers: HashTable<V>) -> Int {
   var longest = 0, run = 0
   for slot in numbers.slots + numbers.slots {
     run = if slot.value is none { 0 } else { run + 1 }

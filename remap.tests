@@ -1,4 +1,4 @@
-import ./devices { stored_count }
+import ./devices { device_placement, stored_count }
 
 const secret: [u8; 16] = [7; 16]
 const disk = Message { device: 0x0100, data: 1 }
@@ -244,6 +244,12 @@ fn placement(take entries: HashTable<StoredEntry>) -> List<Target> {
 test "a table places its entries by the whole secret that it was given" (given: [u8; 16]) {
   Table { entries, .. } = take Table.new(given)
   expect placement(entries) == placement(HashTable.new(given))
+}
+
+test "a table places its devices by the whole secret that it was given" (given: [u8; 16]) {
+  Table { entries, devices, .. } = take Table.new(given)
+  _ = placement(entries)  // This ends them.
+  expect device_placement(devices) == device_placement(Devices.new(given))
 }
 
 test "changing any one bit of the secret moves the entries" {
