@@ -43,10 +43,11 @@ fn main() {
 | `remove(message)` | Removes an entry and returns it, or none. A pending message is dropped. | may |
 | `close()` | Ends the table, and returns how many pending messages it dropped. | yes |
 | `receive(message, inject)` | Handles a write, and returns `:delivered`, `:held` or `:fault`. | never |
-| `mask(message)` | Starts holding an entry's messages. | never |
-| `unmask(message, inject)` | Stops holding them, and delivers one if any arrived. | never |
+| `mask(message)` | Sets an entry's own mask, which holds its messages. | never |
+| `unmask(message, inject)` | Clears that mask. Unless the device is masked, it delivers one message if any were held. | never |
 | `retarget(message, target)` | Changes an entry's destination and vector. | never |
 | `lookup(message)` | Returns an entry's target and status, or none. | never |
+| `has_own_mask(message)` | Returns whether an entry's own mask is set, or none. | never |
 | `size()`, `faults` | Count the entries, and the messages that matched none. | never |
 
 - `inject` is your code for raising a vector. It's called before the table's call returns, so the
@@ -66,28 +67,111 @@ fn main() {
 
 demo/main.stet is a longer example, which `stet build demo/main.stet -o tmp/demo` builds.
 
+## Whole devices
+Each device has a mask too, like MSI-X's function mask. It's separate from its entries' own masks,
+and an entry holds its messages while either is set. An entry's status is `:pending` if it holds a
+message, otherwise `:masked` if either mask is set, and otherwise `:unmasked`.
+
+```stet
+import local/remap { Message, Table, Target }
+
+// The guest has cleared the function mask.
+fn on_unmask(edit irqs: Table, device: u32, edit raised: Target?) {
+  claim never allocates
+  claim never frees
+  claim never panics
+
+  irqs.unmask_device(device, target => { raised = target })
+}
+
+// The guest reads the first 64 pending bits. Here, a message's data is its entry's number.
+fn pending_bits(irqs: Table, device: u32) -> u64 {
+  claim never allocates
+  claim never frees
+  claim never panics
+
+  var bits: u64 = 0
+  irqs.list_device(device, entry => {
+    if entry.status is :pending and entry.data < 64 { bits |= u64(1) << entry.data }
+  })
+
+  bits
+}
+
+fn run_guest(edit irqs: Table) {
+  var raised: Target? = none
+  disk: u32 = 0x0100
+  reads = Message { device: disk, data: 0 }
+  writes = Message { device: disk, data: 1 }
+  irqs.mask_device(disk)  // This covers the entries that are added next.
+  irqs.add(reads, Target { destination: 0, vector: 65 })
+  irqs.add(writes, Target { destination: 1, vector: 66 }, is_masked: true)
+  for message in [reads, writes] { _ = irqs.receive(message, target => { raised = target }) }
+  bits = pending_bits(irqs, disk)  // Both are held.
+  on_unmask(edit irqs, disk, edit raised)  // This delivers one. The other has its own mask.
+  dropped = irqs.unplug(disk)
+  if raised is some(target) { Console.print("{bits} {target.vector} {dropped}") }  // 3 65 1
+}
+
+fn main() {
+  var secret = [u8(0); 16]
+  secret.copy_from(Random.bytes(16))
+  var irqs = Table.new(secret)
+  run_guest(edit irqs) catch e { Log.line("{e}") }
+  _ = irqs.close()
+}
+```
+
+| Call | What it does | Uses the heap |
+|-|-|-|
+| `mask_device(device)` | Holds the messages of all its entries, including any that are added later. | may |
+| `unmask_device(device, inject)` | Clears its mask, and delivers once for each pending entry whose own mask is clear. | never |
+| `unplug(device)` | Removes its entries, clears its mask, and returns how many pending messages it dropped. | may |
+| `list_device(device, visit)` | Calls `visit` with each entry's `data`, `target`, `status` and `has_own_mask`. | never |
+| `is_device_masked(device)` | Returns whether its mask is set. | never |
+| `device_size(device)` | Counts its entries. | never |
+
+- These accept any device number. None is refused, or counts a fault.
+- A device stays masked until it's unmasked or unplugged, even if all its entries are removed.
+- Listing and unmasking go in the order in which the entries were added, oldest first. An entry
+  that's removed and added again is the newest, and nothing else moves one.
+- What's said of `inject` above goes for `visit` too.
+
 ## Speed
 A lookup is one SipHash-1-3 and a scan along one chain, which is a run of slots that are all in use.
 It usually reads one or two slots, and at most 49. A guest might find collisions by timing its
 interrupts, so an `add` that would leave a chain of over 48 places every entry again under a new
 secret, derived from the old one.
 
-On a shared x86-64 machine, bench/main.stet delivers a message in about 25 ns from a table of a
-thousand entries, and in about 100 ns from one of a million.
+Devices are kept in a second table of the same kind, under a secret that's derived from yours. A
+delivery doesn't read it, since each entry has a copy of its device's mask. A device's entries are
+linked to each other, so masking, unmasking, listing or unplugging it takes one lookup for each of
+them, and `is_device_masked` and `device_size` take one in all.
+
+On a shared x86-64 machine, bench/main.stet takes about this long:
+
+| | A thousand entries | A million entries |
+|-|-:|-:|
+| Delivering a message | 15 ns | 85 ns |
+| `add`, with its share of the table's growth | 270 ns | 360 ns |
+| `remove` | 55 ns | 200 ns |
+| A call on a whole device, for each of its entries | 20 to 30 ns | 160 ns |
 
 An `add` that changes the secret, or makes the table grow, moves every entry. With a million entries
-that takes 100 to 200 ms, and if the table is behind a lock, every interrupt waits for it.
+that takes 100 to 200 ms, and if the table is behind a lock, every interrupt waits for it. An `add`
+or a `mask_device` for a new device can move every device in the same way.
 
-A table takes 96 to 192 bytes for each entry that it held at its fullest, and up to twice that while
-an `add` moves them. It never shrinks, and has no limit of its own, so limit how many entries each
-guest may add.
+A table takes 128 to 256 bytes for each entry that it held at its fullest, and the same for each
+device, and up to twice that while a call moves them. A device only counts while it has entries or
+is masked. The table never shrinks, and has no limit of its own, so limit how many entries each
+guest may add, and unplug a device's old number when it's renumbered.
 
 ## What's proved
 **Entries**
 - A new table has no entries. `add` is refused just when the message has one, and otherwise `lookup`
   then finds the new entry. `remove` returns the entry, and `lookup` then finds none.
-- Every call leaves every other entry as it was, with any pending message, even when the table grows
-  or changes its secret.
+- A call on one entry leaves every other entry as it was, with its own mask and any pending message,
+  even when the table grows or changes its secret.
 - `size` is the number of entries.
 - `NoEntry` and `DuplicateEntry` carry the very message that the call was given, with all 32 bits of
   its device and of its data.
@@ -95,45 +179,67 @@ guest may add.
 **Delivery**
 - A message that has no entry is reported as a fault, and is delivered nowhere. It adds exactly one
   to the count, unless that's full. Nothing else changes the count, and it never goes down.
-- A message to an unmasked entry is delivered once. One to a masked entry isn't delivered, and
-  leaves the entry pending.
-- Unmasking delivers once if the entry is pending, however many messages arrived, and otherwise
-  delivers nothing. Masking again or retargeting keeps a pending message.
-- Once an entry is removed, nothing is delivered for its message until that arrives again, whatever
-  other calls are made, and even if the entry is added back.
+- A message is delivered once if its entry's own mask and its device's are both clear. If either is
+  set, it isn't delivered, and leaves the entry pending.
+- Unmasking an entry delivers once if it's pending and its device isn't masked, however many
+  messages arrived, and otherwise delivers nothing. While the device is masked, the entry stays
+  pending. Masking again or retargeting keeps a pending message.
+- Unmasking a device delivers once for each of its pending entries whose own mask is clear, oldest
+  first, and delivers nothing else. Those entries stop being pending, and the others don't.
+- Once an entry is removed or its device is unplugged, nothing is delivered for its message until
+  that arrives again, whatever other calls are made, and even if the entry is added back.
 - Each delivery carries the destination and vector that its entry has at that moment.
 
+**Devices**
+- A device starts unmasked, and only masking, unmasking or unplugging it changes that. Masking or
+  unmasking it changes no entry's own mask.
+- A call on one device leaves every other device's mask, entries, order and pending messages as they
+  were, and counts no fault.
+- `list_device` gives each of a device's entries once, as `lookup` and `has_own_mask` find it, and
+  `device_size` counts them. `add` puts an entry last in that order, `remove` and `unplug` take
+  entries out of it, and nothing else changes it.
+- `unplug` leaves a device unmasked and with no entries, and returns how many were pending.
+- A device that's unmasked and has no entries isn't stored.
+
 **Flooding**
-- After every call, no chain is longer than 48 slots, whatever the messages and the secret are. So
-  the search for an entry reads at most 49 slots.
+- After every call, no chain is longer than 48 slots, whatever the messages, the device numbers and
+  the secret are. So the search for an entry or a device reads at most 49 slots.
 - Entries are placed by SipHash-1-3 under all 16 bytes of the table's secret. That starts as the one
   that you gave, and both halves of each later one are SipHash-2-4 values under the whole of the one
   before.
 
 **The interrupt path**
-- `lookup`, `receive`, `mask`, `unmask`, `retarget` and `size` never allocate or free, and always
-  end, as long as the same is true of your `inject`.
-- They never panic either, unless your `inject` does, whatever the message is and whatever came
-  before it. `add` and `remove` never panic, and `remove` always ends.
+- `lookup`, `has_own_mask`, `receive`, `mask`, `unmask`, `retarget`, `size`, `unmask_device`,
+  `list_device`, `is_device_masked` and `device_size` never allocate or free, and always end, as
+  long as the same is true of your `inject` or `visit`.
+- They never panic either, unless your `inject` or `visit` does, whatever the message or the device
+  is and whatever came before it. `add`, `remove`, `mask_device` and `unplug` never panic, and
+  `remove` and `unplug` always end.
 
 The compiler also checks that a pending message is never copied, and is only ever delivered or
 explicitly discarded.
 
 ### Where the proofs stop
-- The proofs about `receive` and `unmask` are checked for the `inject` closures in this package, and
-  can't see yours.
-- `add` isn't proved to end. It tries new secrets until no chain is too long, and it's only very
-  likely that the first will do. So the limit of 48 holds because `add` checks it on every call.
+- The proofs about calls that take an `inject` or a `visit` are checked for the closures in this
+  package, and can't see yours.
+- What `unmask_device` delivers and `list_device` gives is proved of the one-line helpers that pass
+  it to your closure. For `unmask_device`, it's also proved that `inject` is called as often.
+- `add` and `mask_device` aren't proved to end. They try new secrets until no chain is too long, and
+  it's only very likely that the first will do. So the limit of 48 holds because they check it on
+  every call.
 - That guests can't predict the placement, or a later secret, rests on SipHash and on your secret. A
   guest that learns your secret still can't make a lookup read over 49 slots, but it can make one
-  `add` take seconds.
+  `add` or `mask_device` take seconds.
 - Running out of memory isn't covered.
 
 ## What's only tested
 - That colliding keys are spread out by a change of secret, or by several if need be, and that
   ordinary keys don't cause one.
+- That the devices' secret is derived from the one that you gave.
+- How long a call takes. A script checks that a small device is quick in a table of a million
+  entries, and that a device with a million is quick to fill and to empty.
 - The text of a refusal, the count that `close` returns, and sharing a table behind a lock.
 
 The tests also compare the table with a plain list, run it with a million entries, and check its
-hashes against values from another implementation of SipHash. A script proves and runs the example
+hashes against values from another implementation of SipHash. A script proves and runs the examples
 above in a project that imports the package.
