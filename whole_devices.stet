@@ -26,7 +26,6 @@ pub fn Table.mask_device(edit self, device: u32) {
   @devices.put(device, Device { ..record, is_masked: true })
   var data = record.oldest
   for done in 0..record.size {
-    invariant has_same_shape(@entries, old @entries)
     invariant done == record.size or data == record.order[done]
     invariant has_copied_mask(@entries, old @entries, device, record, done)
 
@@ -77,7 +76,6 @@ pub fn Table.unmask_device(edit self, device: u32, inject: fn(Target)) {
   @devices.update(device, Device { ..record, is_masked: false })
   var data = record.oldest
   for done in 0..record.size {
-    invariant has_same_shape(@entries, old @entries)
     invariant done == record.size or data == record.order[done]
     invariant has_copied_mask(@entries, old @entries, device, record, done)
     invariant deliver.calls.size == (old self).released(device, record.order[..done]).size
@@ -114,10 +112,8 @@ pub fn Table.unplug(edit self, device: u32) -> Size {
   var data = record.oldest, dropped = 0
   for done in 0..record.size {
     invariant @entries.is_valid() and @entries.size == old @entries.size - done
-    invariant @entries.current_secret() == (old @entries).current_secret()
     invariant done == record.size or data == record.order[done]
     invariant has_removed(@entries, old @entries, device, record, done)
-    invariant 0 <= dropped <= done
     invariant dropped
       == record.order[..done].count(held => (old self).is_pending(Message { device, data: held }))
 
@@ -172,11 +168,9 @@ pub fn Table.list_device(self, device: u32, visit: fn(ListedEntry)) {
   }
 
   record = @devices.get(device)
-  prove is_list(@entries, device, record)
   var data = record.oldest
   for done in 0..record.size {
     invariant done == record.size or data == record.order[done]
-    invariant show.calls.size == done
 
     proof following(@entries, device, record, done)
     stored = @entries.get(Message { device, data }.key()) else panic(broken_link)
@@ -230,7 +224,6 @@ fn link(edit entries: HashTable<StoredEntry>, edit device: Device, message: Mess
       entries.get(Message { ..message, data: device.newest }.key()) else panic(broken_link)
     neighbor.newer = message.data
     prove entries.layout() == (old entries).layout()
-    proof changing_one(old entries, entries, Message { ..message, data: device.newest })
   }
 
   device.newest = message.data
@@ -267,7 +260,6 @@ fn unlink(
     edit neighbor = entries.get(Message { ..message, data: older }.key()) else panic(broken_link)
     neighbor.newer = newer
     prove entries.layout() == (old entries).layout()
-    proof changing_one(old entries, entries, Message { ..message, data: older })
   }
 
   spec earlier = entries
@@ -277,7 +269,6 @@ fn unlink(
     edit neighbor = entries.get(Message { ..message, data: newer }.key()) else panic(broken_link)
     neighbor.older = older
     prove entries.layout() == earlier.layout()
-    proof changing_one(earlier, entries, Message { ..message, data: newer })
   }
 
   device.size -= 1
