@@ -1,7 +1,11 @@
 # Notes
 
 ## Open questions
-None.
+- What should changing an entry's data do if another entry of that device already has the new data?
+  The ticket allows "any 32-bit data", and doesn't mention this case. Replacing or merging would
+  lose the other entry or its pending message, against rules 2 and 7. So the call is refused with
+  `DuplicateEntry`, as `add` is, and changes nothing. A guest can cause this, as when it swaps two
+  entries' data, so the hypervisor has to expect it.
 
 ## Rules that must always hold
 1. A message only ever goes where its own entry says. One that matches no entry is reported as a
@@ -20,23 +24,27 @@ None.
 9. The fault count never goes down. Each fault adds exactly one until it's full, at 2^64 - 1, and
    then it stays there. A full count changes nothing else.
 10. A refusal names the message that was refused, with all 32 bits of its device and of its data.
+    For a change of data, that's the old message if it has no entry, and otherwise the new one.
 11. A call on one device never changes another's mask, entries or pending messages.
 12. A device's mask and its entries' own masks are separate. Changing one kind never changes the
     other.
 13. A call on a device accepts any number. It's never refused, never counts a fault and never
     panics.
 14. A device is listed and unmasked in the order in which its entries were added, oldest first, so
-    the order tells a guest nothing about the secret.
+    the order tells a guest nothing about the secret. Changing an entry's data never moves it.
 15. A device that has no entries and isn't masked takes no room, so devices that come and go can't
     make the table grow without end.
 16. A call on a device takes time in proportion to that device's entries, not the table's, except
     that masking may make the table grow. Asking for its mask or its count takes constant time.
-    Adding or removing one entry takes no longer when its device has more.
+    Adding or removing one entry, or changing its data, takes no longer when its device has more.
+17. An entry whose data is changed is still the same entry, with its target, its own mask and any
+    pending message. A message that was held before the change is delivered exactly once, when both
+    masks are clear, unless its entry is removed or its device unplugged first. The change itself
+    delivers nothing, counts no fault and never panics.
 
 ## Other rules
 - A device, a message's data, a destination and a vector are 32 bits each, and every value is
   allowed. The hypervisor checks a guest's targets.
-- To change an entry's data, remove it and add another. That drops a pending message.
 - Setting a mask that's set, or clearing one that isn't, succeeds and changes nothing. That goes for
   an entry's own mask and for a device's.
 - Only `receive` counts a fault. The count is for the whole table.
