@@ -231,13 +231,15 @@ fn link(edit entries: HashTable<StoredEntry>, edit device: Device, message: Mess
   device.order = proof_only(device.order + [message.data])
 }
 
-// Closes the gap in a device's list where an entry was, between its two neighbors.
-fn unlink(
+// Mends a device's list where an entry was, between its two neighbors. They're linked to the data
+// that replaces it, or if there's none, to each other.
+fn relink(
   edit entries: HashTable<StoredEntry>,
   edit device: Device,
   message: Message,
   older: u32,
   newer: u32,
+  replacement: u32?,
 ) {
   proved require entries.is_valid() and device.size > 0
   proved require message.data == device.oldest
@@ -248,31 +250,36 @@ fn unlink(
   claim never panics
 
   claim has_same_shape(entries, old entries)
-    and is_shortened(device, old device, message.data, older, newer)
+    and is_relinked(device, old device, message.data, older, newer, replacement)
   claim every other: Message {
+    found = contents(old entries, other)
     contents(entries, other)
-      == after_unlink(contents(old entries, other), other, old device, message, older, newer)
+      == after_relink(found, other, old device, message, older, newer, replacement)
   }
 
   if message.data == device.oldest {
-    device.oldest = newer
+    device.oldest = replacement else newer
   } else {
     edit neighbor = entries.get(Message { ..message, data: older }.key()) else panic(broken_link)
-    neighbor.newer = newer
+    neighbor.newer = replacement else newer
     prove entries.layout() == (old entries).layout()
   }
 
   spec earlier = entries
   if message.data == device.newest {
-    device.newest = older
+    device.newest = replacement else older
   } else {
     edit neighbor = entries.get(Message { ..message, data: newer }.key()) else panic(broken_link)
-    neighbor.older = older
+    neighbor.older = replacement else older
     prove entries.layout() == earlier.layout()
   }
 
-  device.size -= 1
-  device.order = proof_only(without(device.order, message.data))
+  if replacement is some(data) {
+    device.order = proof_only(replaced(device.order, message.data, data))
+  } else {
+    device.size -= 1
+    device.order = proof_only(without(device.order, message.data))
+  }
 }
 
 // Every entry that's listed goes through here, so that the claims can count them.
@@ -413,4 +420,8 @@ spec fn are_lists(entries: HashTable<StoredEntry>, devices: Devices) -> Bool {
 
 spec fn without(order: [u32], data: u32) -> [u32] {
   if rank(order, data) is some(at) { order.without(at) } else { order }
+}
+
+spec fn replaced(order: [u32], data: u32, replacement: u32) -> [u32] {
+  order.map(other => if other == data { replacement } else { other })
 }

@@ -1,49 +1,6 @@
 // The calls that take a device's number.
-import remap { Entry, ListedEntry, Message, Outcome, Status, Table, Target }
-
-fn message(device: u32, data: u32) -> Message { Message { device, data } }
-fn to(destination: u32, vector: u32) -> Target { Target { destination, vector } }
-
-fn listed(data: u32, target: Target, status: Status, has_own_mask: Bool = false) -> ListedEntry {
-  ListedEntry { data, target, status, has_own_mask }
-}
-
-fn list(irqs: Table, device: u32) -> List<ListedEntry> {
-  var entries = List<ListedEntry>()
-  irqs.list_device(device, entry => entries.push(entry))
-  entries
-}
-
-// Sends a message, and returns its outcome with all that it delivered.
-fn send(edit irqs: Table, device: u32, data: u32) -> (Outcome, List<Target>) {
-  var delivered = List<Target>()
-  outcome = irqs.receive(message(device, data), target => delivered.push(target))
-  (outcome, delivered)
-}
-
-// Unmasks an entry, and returns all that it delivered.
-fn release(edit irqs: Table, device: u32, data: u32) -> List<Target> {
-  var delivered = List<Target>()
-  irqs.unmask(message(device, data), target => delivered.push(target))
-  delivered
-}
-
-fn release_device(edit irqs: Table, device: u32) -> List<Target> {
-  var delivered = List<Target>()
-  irqs.unmask_device(device, target => delivered.push(target))
-  delivered
-}
-
-// Runs a test on an empty table, and returns what closing it does.
-fn with_table<E>(body: fn(edit Table) fails E) -> Size fails E {
-  var irqs = Table.new([7; 16])
-  body(edit irqs) catch e {
-    _ = irqs.close()
-    fail e
-  }
-
-  irqs.close()
-}
+import remap { Entry }
+import ./helpers { list, listed, message, release, release_device, send, to, with_table }
 
 test "unmasking a device delivers what only its mask held, oldest first" {
   expect 0 == with_table((edit irqs) => {
