@@ -1,6 +1,9 @@
 // Compares the table with a plain version that's written from the spec's words.
 import random
-import remap { Entry, ListedEntry, Message, Outcome, Status, Table, Target, table_with_faults }
+import remap {
+  DuplicateEntry, Entry, ListedEntry, Message, NoEntry, Outcome, Status, Table, Target,
+  table_with_faults,
+}
 
 const full_count: u64 = 18_446_744_073_709_551_615
 
@@ -24,6 +27,7 @@ type Action =
   | mask
   | unmask
   | retarget(Target)
+  | change_data(u32)
   | device(DeviceAction)
 
 type Answer =
@@ -90,6 +94,11 @@ fn PlainTable.apply(edit self, message: Message, action: Action) -> Answer {
       @deliver_released()
     }
     :retarget(target) => @entries[at].target = target
+    :change_data(data) => {
+      changed = Message { ..message, data }
+      if changed != message and @lookup(changed) is not none { return :duplicate(changed) }
+      @entries[at].message = changed
+    }
     :device(whole) => return @apply_to_device(message.device, whole)
   }
 
@@ -107,7 +116,7 @@ fn PlainTable.apply_without_entry(edit self, message: Message, action: Action) -
       if @faults < full_count { @faults += 1 }
       :received(:fault)
     }
-    :mask | :unmask | :retarget(_) => :no_entry(message)
+    :mask | :unmask | :retarget(_) | :change_data(_) => :no_entry(message)
     :device(whole) => @apply_to_device(message.device, whole)
   }
 }
@@ -157,6 +166,12 @@ fn apply(
       return :no_entry(e.message)
     }
     :retarget(target) => irqs.retarget(message, target) catch e { return :no_entry(e.message) }
+    :change_data(data) => irqs.change_data(message, data) catch e {
+      return match e {
+        NoEntry(refusal) => :no_entry(refusal.message)
+        DuplicateEntry(refusal) => :duplicate(refusal.message)
+      }
+    }
     :device(:mask) => irqs.mask_device(message.device)
     :device(:unmask) => irqs.unmask_device(message.device, target => delivered.push(target))
     :device(:unplug) => return :unplugged(irqs.unplug(message.device))
@@ -183,6 +198,10 @@ fn expect_agreement(secret: [u8; 16], steps: [(Message, Action)], faults: u64 = 
     expect apply(edit irqs, message, action, edit delivered) == plain.apply(message, action)
     expect delivered == plain.delivered
     expect_same_answers(irqs, plain, message)
+    if action is :change_data(data) {
+      expect_same_answers(irqs, plain, Message { ..message, data })
+    }
+
     expect irqs.size() == plain.entries.size and irqs.faults == plain.faults
   }
 
@@ -193,10 +212,15 @@ fn expect_agreement(secret: [u8; 16], steps: [(Message, Action)], faults: u64 = 
 // With so few messages, most steps meet an entry that an earlier step changed.
 type Small = u32 where it < 2
 
+// Makes a change of data stay among those messages too.
+fn among_few(action: Action) -> Action {
+  if action is :change_data(data) { :change_data(data % 2) } else { action }
+}
+
 test "it agrees on a few messages" (secret: [u8; 16], steps: List<(Small, Small, Action)>) {
   expect_agreement(
     secret,
-    steps.map(((device, data, action)) => (Message { device, data }, action)),
+    steps.map(((device, data, action)) => (Message { device, data }, among_few(action))),
     faults: each(0, full_count - 2, full_count),
   )
 }
@@ -210,7 +234,7 @@ test "it agrees on a long run, in which the table grows" (secret: [u8; 16], seed
   for step in 0..1500 {
     message = Message { device: u32(rng.below(4)), data: u32(rng.below(20)) }
     target = Target { destination: u32(step), vector: u32(rng.below(256)) }
-    action: Action = match rng.below(11) {
+    action: Action = match rng.below(13) {
       0 => :add(target, false)
       1 => :add(target, true)
       2 => :remove
@@ -219,6 +243,7 @@ test "it agrees on a long run, in which the table grows" (secret: [u8; 16], seed
       6 => :retarget(target)
       7 => :device(:mask)
       8 => :device(if rng.below(10) == 0 { :unplug } else { :unmask })
+      9 | 10 => :change_data(u32(rng.below(20)))
       else => :receive
     }
 
