@@ -55,6 +55,23 @@ fn measure(edit irqs: Table, size: Int) {
   Console.print("{size.with_commas()} entries: {add}, {deliver}, {fault}, {hold}, {remove}")
 }
 
+fn measure_changes(edit irqs: Table, size: Int) {
+  for n in 0..size {
+    irqs.add(message(n), Target { destination: 0, vector: u32(n) })
+  }
+
+  change = time("change_data", size, () => {
+    for n in 0..size { irqs.change_data(message(n), message(n).data + 2048) }
+  })
+
+  for n in 0..size {
+    removed = irqs.remove(Message { ..message(n), data: message(n).data + 2048 })
+    if removed?.target.vector != u32(n) { panic("the table's answers were wrong") }
+  }
+
+  Console.print("  {change}")
+}
+
 // The calls on a whole device are timed for each entry that they go through.
 fn measure_devices(edit irqs: Table, size: Int) {
   devices = size.ceil_div(2048)
@@ -102,6 +119,7 @@ fn main() {
   for size in [1 << 10, 1 << 16, 1 << 20] {
     var irqs = Table.new(secret)
     measure(edit irqs, size) catch e { panic("{e}") }
+    measure_changes(edit irqs, size) catch e { panic("{e}") }
     measure_devices(edit irqs, size) catch e { panic("{e}") }
     _ = irqs.close()
   }

@@ -1,5 +1,6 @@
-// Checks that a call on a device doesn't slow down with the table's size, and that adding or
-// removing an entry doesn't slow down with its device's. The time limits are the ticket's.
+// Checks that a call on a device doesn't slow down with the table's size, and that adding,
+// changing or removing an entry doesn't slow down with its device's. The time limits are the
+// tickets'.
 import random
 import remap { Message, Table, Target }
 
@@ -52,6 +53,27 @@ fn one_large_device(edit irqs: Table) {
   if irqs.device_size(1) != 0 { panic("{irqs.device_size(1)} entries were left") }
 }
 
+fn change_all_data(edit irqs: Table) {
+  size: u32 = 1_000_000
+  var messages = List.filled_by(size, data => Message { device: 1, data: u32(data) })
+  var rng = random.new(1), listed = 0
+  expect_within(5s, "adding a million entries and changing their data", () => {
+    for message in messages {
+      irqs.add(message, Target { destination: 0, vector: message.data })
+    }
+
+    rng.shuffle(edit messages)
+    for message in messages { irqs.change_data(message, message.data + size) }
+  })
+
+  irqs.list_device(1, entry => {
+    if entry.data != size + listed or entry.target.vector != listed { panic("an entry moved") }
+    listed += 1
+  })
+
+  if listed != size or irqs.size() != size { panic("{listed} of {irqs.size()} were listed") }
+}
+
 // Every call on a device that has a million pending entries, which it delivers and then drops.
 fn whole_large_device(edit irqs: Table) {
   size = 1_000_000
@@ -85,12 +107,13 @@ fn hold_all(edit irqs: Table, size: Int) {
 
 fn with_table<E>(body: fn(edit Table) fails E) {
   var irqs = Table.new([7; 16])
-  body(edit irqs) catch _ { panic("an add was refused") }
+  body(edit irqs) catch _ { panic("a call was refused") }
   if irqs.close() != 0 { panic("a message was still pending") }
 }
 
 fn main() {
   with_table((edit irqs) => many_devices(edit irqs))
   with_table((edit irqs) => one_large_device(edit irqs))
+  with_table((edit irqs) => change_all_data(edit irqs))
   with_table((edit irqs) => whole_large_device(edit irqs))
 }
