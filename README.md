@@ -41,6 +41,7 @@ fn main() {
 | `Table.new(secret)` | Makes an empty table. The 16 bytes have to be random. | yes |
 | `add(message, target, is_masked = false)` | Adds an entry, or fails with `DuplicateEntry`. | may |
 | `remove(message)` | Removes an entry and returns it, or none. A pending message is dropped. | may |
+| `change_data(message, data)` | Gives an entry new data. It keeps its place and any pending message. | may |
 | `close()` | Ends the table, and returns how many pending messages it dropped. | yes |
 | `receive(message, inject)` | Handles a write, and returns `:delivered`, `:held` or `:fault`. | never |
 | `mask(message)` | Sets an entry's own mask, which holds its messages. | never |
@@ -58,8 +59,8 @@ fn main() {
   it, and takes no other random bytes.
 - `faults` stops at 18,446,744,073,709,551,615, so a full count means at least that many faults.
   Later ones are still reported as `:fault`, and other messages are delivered or held as usual.
-- `mask`, `unmask` and `retarget` fail with `NoEntry` if the message has none. That failure and
-  `DuplicateEntry` both have the refused message in their `message` field.
+- `mask`, `unmask`, `retarget` and `change_data` fail with `NoEntry` if the message has none. That
+  failure and `DuplicateEntry` both have the refused message in their `message` field.
 - A table can't be copied or dropped, since it may hold pending messages. Call `close` on every
   path, including those that fail.
 - A table has no lock of its own. To share one between cores, keep it in a locked type, as
@@ -137,11 +138,53 @@ fn main() {
   that's removed and added again is the newest, and nothing else moves one.
 - What's said of `inject` above goes for `visit` too.
 
+## Changing an entry's data
+A guest reprograms an entry by masking it, writing new data and unmasking it. `change_data` is the
+middle step. It's still the same entry, with its target, its own mask, any pending message and its
+place in its device's order.
+
+```stet
+import local/remap { Message, Table, Target }
+
+// The guest has written an entry's data. If that's refused, the entry keeps its old message.
+fn on_data_write(edit irqs: Table, edit message: Message, data: u32) {
+  claim never panics
+
+  irqs.change_data(message, data)
+  message.data = data
+}
+
+fn run_guest(edit irqs: Table) {
+  var raised: Target? = none
+  var disk = Message { device: 0x0100, data: 7 }
+  irqs.add(disk, Target { destination: 0, vector: 65 }, is_masked: true)
+  _ = irqs.receive(disk, target => { raised = target })  // This is held.
+  on_data_write(edit irqs, edit disk, 9)
+  irqs.unmask(disk, target => { raised = target })  // This delivers it.
+  if raised is some(target) { Console.print("{disk.data}: {target.vector}") }  // 9: 65
+}
+
+fn main() {
+  var secret = [u8(0); 16]
+  secret.copy_from(Random.bytes(16))
+  var irqs = Table.new(secret)
+  run_guest(edit irqs) catch e { Log.line("{e}") }
+  _ = irqs.close()
+}
+```
+
+- Any 32-bit data is allowed, whichever masks are set. The call delivers nothing, and counts no
+  fault. Giving an entry the data that it has succeeds, and changes nothing.
+- The old data then matches nothing, and may be added again.
+- If another entry of the device has the new data, the call fails with `DuplicateEntry`, which names
+  the device and the new data, and nothing changes. A guest can cause that, so handle it. To swap
+  two entries' data, first give one of them data that's unused.
+
 ## Speed
 A lookup is one SipHash-1-3 and a scan along one chain, which is a run of slots that are all in use.
 It usually reads one or two slots, and at most 49. A guest might find collisions by timing its
-interrupts, so an `add` that would leave a chain of over 48 places every entry again under a new
-secret, derived from the old one.
+interrupts, so an `add` or a `change_data` that would leave a chain of over 48 places every entry
+again under a new secret, derived from the old one.
 
 Devices are kept in a second table of the same kind, under a secret that's derived from yours. A
 delivery doesn't read it, since each entry has a copy of its device's mask. A device's entries are
@@ -161,6 +204,9 @@ An `add` that changes the secret, or makes the table grow, moves every entry. Wi
 that takes 100 to 200 ms, and if the table is behind a lock, every interrupt waits for it. An `add`
 or a `mask_device` for a new device can move every device in the same way.
 
+A `change_data` takes two or three times as long as a `remove`. It can change the secret too, but it
+never makes the table grow.
+
 A table takes 128 to 256 bytes for each entry that it held at its fullest, and the same for each
 device, and up to twice that while a call moves them. A device only counts while it has entries or
 is masked. The table never shrinks, and has no limit of its own, so limit how many entries each
@@ -170,11 +216,15 @@ guest may add, and unplug a device's old number when it's renumbered.
 **Entries**
 - A new table has no entries. `add` is refused just when the message has one, and otherwise `lookup`
   then finds the new entry. `remove` returns the entry, and `lookup` then finds none.
+- `change_data` is refused just when the message has no entry, or another entry of its device has
+  the new data. A refusal changes nothing, and nor does giving an entry the data that it has.
+  Otherwise the entry is found under the new data, with its target, its own mask and any pending
+  message, and the old data has none.
 - A call on one entry leaves every other entry as it was, with its own mask and any pending message,
   even when the table grows or changes its secret.
 - `size` is the number of entries.
 - `NoEntry` and `DuplicateEntry` carry the very message that the call was given, with all 32 bits of
-  its device and of its data.
+  its device and of its data. From `change_data`, `DuplicateEntry` carries the new data instead.
 
 **Delivery**
 - A message that has no entry is reported as a fault, and is delivered nowhere. It adds exactly one
@@ -186,8 +236,12 @@ guest may add, and unplug a device's old number when it's renumbered.
   pending. Masking again or retargeting keeps a pending message.
 - Unmasking a device delivers once for each of its pending entries whose own mask is clear, oldest
   first, and delivers nothing else. Those entries stop being pending, and the others don't.
+- However often a pending entry's data is changed, unmasking it delivers once, and unmasking it
+  again delivers nothing. If its device is masked, it stays pending instead. No change of data
+  alters what unmasking the device delivers, or in what order.
 - Once an entry is removed or its device is unplugged, nothing is delivered for its message until
-  that arrives again, whatever other calls are made, and even if the entry is added back.
+  that arrives again, even if the entry is added back. That holds whatever other calls are made,
+  except that another entry that takes its data brings any pending message of its own.
 - Each delivery carries the destination and vector that its entry has at that moment.
 
 **Devices**
@@ -197,7 +251,7 @@ guest may add, and unplug a device's old number when it's renumbered.
   were, and counts no fault.
 - `list_device` gives each of a device's entries once, as `lookup` and `has_own_mask` find it, and
   `device_size` counts them. `add` puts an entry last in that order, `remove` and `unplug` take
-  entries out of it, and nothing else changes it.
+  entries out of it, `change_data` leaves an entry in its place, and nothing else changes it.
 - `unplug` leaves a device unmasked and with no entries, and returns how many were pending.
 - A device that's unmasked and has no entries isn't stored.
 
@@ -213,8 +267,8 @@ guest may add, and unplug a device's old number when it's renumbered.
   `list_device`, `is_device_masked` and `device_size` never allocate or free, and always end, as
   long as the same is true of your `inject` or `visit`.
 - They never panic either, unless your `inject` or `visit` does, whatever the message or the device
-  is and whatever came before it. `add`, `remove`, `mask_device` and `unplug` never panic, and
-  `remove` and `unplug` always end.
+  is and whatever came before it. `add`, `remove`, `change_data`, `mask_device` and `unplug` never
+  panic, and `remove` and `unplug` always end.
 
 The compiler also checks that a pending message is never copied, and is only ever delivered or
 explicitly discarded.
@@ -224,12 +278,12 @@ explicitly discarded.
   package, and can't see yours.
 - What `unmask_device` delivers and `list_device` gives is proved of the one-line helpers that pass
   it to your closure. For `unmask_device`, it's also proved that `inject` is called as often.
-- `add` and `mask_device` aren't proved to end. They try new secrets until no chain is too long, and
-  it's only very likely that the first will do. So the limit of 48 holds because they check it on
-  every call.
+- `add`, `change_data` and `mask_device` aren't proved to end. They try new secrets until no chain
+  is too long, and it's only very likely that the first will do. So the limit of 48 holds because
+  they check it on every call.
 - That guests can't predict the placement, or a later secret, rests on SipHash and on your secret. A
   guest that learns your secret still can't make a lookup read over 49 slots, but it can make one
-  `add` or `mask_device` take seconds.
+  `add`, `change_data` or `mask_device` take seconds.
 - Running out of memory isn't covered.
 
 ## What's only tested
@@ -237,7 +291,7 @@ explicitly discarded.
   ordinary keys don't cause one.
 - That the devices' secret is derived from the one that you gave.
 - How long a call takes. A script checks that a small device is quick in a table of a million
-  entries, and that a device with a million is quick to fill and to empty.
+  entries, and that a device with a million is quick to fill, to give new data and to empty.
 - The text of a refusal, the count that `close` returns, and sharing a table behind a lock.
 
 The tests also compare the table with a plain list, run it with a million entries, and check its

@@ -51,3 +51,9 @@ use_example 2 '3 65 1'
 expect_success ''
 expect_success '1i must not panic'
 expect_success "$may_panic; /claim never panics/d"
+
+# And for a change of data.
+use_example 3 '9: 65'
+grep -q 'claim never panics' example.txt
+expect_success ''
+expect_success '1i must not panic'
