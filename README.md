@@ -295,5 +295,6 @@ explicitly discarded.
 - The text of a refusal, the count that `close` returns, and sharing a table behind a lock.
 
 The tests also compare the table with a plain list, run it with a million entries, and check its
-hashes against values from another implementation of SipHash. A script proves and runs the examples
-above in a project that imports the package.
+hashes against values from another implementation of SipHash. slow/readme.sh proves and runs the
+examples above in a project that imports the package. It takes a minute or two, so `stet test`
+doesn't run it. Run `sh slow/readme.sh` from this folder after changing the package.
