@@ -1,4 +1,4 @@
-import ./hash_table { longest_run }
+import ./hash_table { longest_run, replica }
 
 const secret: [u8; 16] = [7; 16]
 
@@ -13,6 +13,8 @@ test "a device is only stored while it isn't blank" {
 }
 
 pub fn stored_count(devices: Devices) -> Size { devices.stored.size }
+
+pub fn stored_replica(devices: Devices) -> HashTable<Int> { replica(devices.stored) }
 
 // The order in which 32 numbers are stored, which is all that shows where they were placed.
 pub fn device_placement(take devices: Devices) -> List<u32> { placement(devices.stored) }

@@ -185,3 +185,20 @@ test "both halves of a changed secret depend on every byte of the old one" {
 
   expect halves.size == 32
 }
+
+// A table with the same secret, and the same keys in the same slots. An attacker who knows all that
+// can try calls on it first.
+pub fn replica<V: Owned + Any>(real: HashTable<V>) -> HashTable<Int> {
+  slots = real.slots.map(slot => Slot { key: slot.key, value: slot.value.map(_ => 0) })
+  HashTable { secret: real.secret, slots, size: real.size }
+}
+
+pub fn secret_of(numbers: HashTable<Int>) -> [u8; 16] { numbers.secret }
+
+pub fn home_of(numbers: HashTable<Int>, key: u64) -> Size { numbers.home(key) }
+
+// The secret that a table would have if it took a key without growing, and changed its secret once.
+pub fn secret_one_change_on(take numbers: HashTable<Int>, key: u64) -> [u8; 16] {
+  _ = numbers.place(key, 0)
+  next_secret(numbers.secret)
+}
