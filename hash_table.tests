@@ -160,11 +160,15 @@ test "a key's home is its SipHash-1-3 under the secret" {
   expect keys.map(key => numbers.home(key)) == [1276, 411, 652, 839]
 }
 
-// Floods one slot of a new table, and returns the secret that the table changes to.
-fn secret_after_flood(first_secret: [u8; 16]) -> [u8; 16] {
+// Floods one slot of a new table that has up to 15 other keys, and returns the secret that the
+// table changes to.
+fn secret_after_flood(first_secret: [u8; 16], others: [u64] = []) -> [u8; 16] {
   var numbers = HashTable<Int>.new(first_secret)
   numbers.rehash(256)
-  for key in numbers.keys_at(0, 49) { numbers.insert(key, 0) }
+  for key in others + numbers.keys_at(0, 49) {
+    if numbers.get(key) is none { numbers.insert(key, 0) }
+  }
+
   numbers.secret
 }
 
@@ -184,6 +188,25 @@ test "both halves of a changed secret depend on every byte of the old one" {
   }
 
   expect halves.size == 32
+}
+
+// If an attacker could change any key and keep the next secret, that key could be one that it has
+// prepared for that secret. A bit that's flipped in two keys leaves their XOR as it was, and half
+// the time their sum.
+test "no change to one or two keys leaves either half of the next secret as it was" (
+  first_secret: [u8; 16],
+  seed: u64,
+) {
+  var rng = random.new(seed)
+  keys = List.filled_by(15, _ => (u64(rng.below(1 << 32)) << 32) | u64(rng.below(1 << 32)))
+  var changed = copy keys
+  at = rng.below(15)
+  bit = u64(1) << rng.below(64)
+  for n in 0..each(1, 2) { changed[(at + n) % 15] ^= bit }
+
+  one = secret_after_flood(first_secret, keys)
+  other = secret_after_flood(first_secret, changed)
+  expect one.load_le64(0) != other.load_le64(0) and one.load_le64(8) != other.load_le64(8)
 }
 
 // A table with the same secret, and the same keys in the same slots. An attacker who knows all that
