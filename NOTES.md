@@ -18,7 +18,7 @@
 5. Lookup and delivery never allocate or free. Nor does unmasking a device, asking about it or
    listing it.
 6. A guest can't force entries or devices into one chain by its choice of message data or of device
-   numbers.
+   numbers. No chain is longer than 48 slots after any call, whatever a guest knows.
 7. Changing one entry never loses or changes another, or its pending message.
 8. No message from a device can make the table panic, whatever came before it.
 9. The fault count never goes down. Each fault adds exactly one until it's full, at 2^64 - 1, and
@@ -41,6 +41,11 @@
     pending message. A message that was held before the change is delivered exactly once, when both
     masks are clear, unless its entry is removed or its device unplugged first. The change itself
     delivers nothing, counts no fault and never panics.
+18. Without the secret, nobody can predict a later one. A new secret depends on all of the old one,
+    and no call but `Table.new` takes random bytes.
+19. A guest that knows the secret, the code and every entry has no practical way to prepare for a
+    series of secrets, by entries or by devices, so that one call goes through them. It may force
+    one change after another, in separate calls, and the pause for each is accepted.
 
 ## Other rules
 - A device, a message's data, a destination and a vector are 32 bits each, and every value is

@@ -3,6 +3,7 @@
 // a lookup never goes past the end of one.
 part proofs/hash_table
 
+import sha256
 import siphash
 
 const first_capacity = 8
@@ -39,7 +40,7 @@ pub fn HashTable.insert(edit self, key: u64, take value: V) {
 
   claim @is_valid() and @size == old @size + 1
   claim identical(@value_of(key), some(old value)) and @agrees_except(key, old self)
-  claim descends_from(@secret, old @secret)
+  claim descends_from(@secret, old @secret) and @mixes_keys_into(old @secret)
 
   spec before = @layout()
   if 4 * @size >= @slots.size {
@@ -230,19 +231,39 @@ fn HashTable.longest_chain(self) -> Size {
   longest
 }
 
+// Every key, in the order of the slots.
+fn HashTable.keys(self) -> List<u64> {
+  claim every key: u64 { result.has(key) == (@value_of(key) is not none) }
+
+  var keys = List<u64>()
+  keys.reserve(@size)
+  for at, slot in @slots {
+    invariant every key: u64 {
+      keys.has(key) == (position(@layout(), key) is some(held) and held < at)
+    }
+
+    if slot.value is not none { keys.push(slot.key) }
+  }
+
+  keys
+}
+
 // Places every key again under a new secret, so that the collisions found so far are of no use.
 fn HashTable.scatter(edit self) {
   proved require @is_consistent()
 
   claim @is_valid() and @agrees_with(old self)
-  claim descends_from(@secret, old @secret)
+  claim descends_from(@secret, old @secret) and @mixes_keys_into(old @secret)
 
+  spec keys = @keys()
+  keys_digest = digest(@keys())
   spec var changes = 0
   while @longest_chain() > max_chain {
     invariant @is_consistent() and @agrees_with(old self)
-    invariant changes >= 0 and @secret == secret_after(old @secret, Changes { count: changes })
+    invariant changes >= 0
+      and @secret == secret_after(old @secret, Changes { keys, count: changes })
 
-    @secret = next_secret(@secret)
+    @secret = next_secret(@secret, keys_digest)
     spec changes += 1
     @rehash(@slots.size)
   }
@@ -277,15 +298,36 @@ fn HashTable.rehash(edit self, capacity: Size) {
 // compiled for a key of just 8 bytes, which makes a delivery faster.
 fn hash_key(secret: [u8; 16], key: u64) -> u64 { siphash.siphash13(secret, key, []) }
 
+// This has to hold up against an attacker who knows the secret. SipHash isn't made for that, and
+// nor is a sum of hashes, in which some keys can be chosen to cancel the rest.
+fn digest(keys: [u64]) -> [u8; 32] {
+  claim result == sha256.sha256_of(bytes_of(keys))
+
+  var hash = sha256.Sha256.new()
+  for at, key in keys {
+    invariant hash.has_input(bytes_of(keys[..at]))
+
+    spec earlier = hash
+    hash.add(key.le_bytes())
+    proof hash.add_appends_input(earlier, bytes_of(keys[..at]), key.le_bytes())
+  }
+
+  proof hash.digest_matches_spec(bytes_of(keys))
+  hash.digest()
+}
+
 // Derives a secret that can't be predicted without the old one, so the table needs no random
-// source.
-fn next_secret(secret: [u8; 16]) -> [u8; 16] {
-  claim result.load_le64(0) == siphash.siphash_spec(secret, "low half", 2, 4)
-  claim result.load_le64(8) == siphash.siphash_spec(secret, "high half", 2, 4)
+// source. An attacker who has the old one still can't add keys that collide under the new one
+// beforehand, since adding them changes it.
+fn next_secret(secret: [u8; 16], keys_digest: [u8]) -> [u8; 16] {
+  require keys_digest.size == 32
+
+  claim result.load_le64(0) == siphash.siphash_spec(secret, keys_digest[..16], 2, 4)
+  claim result.load_le64(8) == siphash.siphash_spec(secret, keys_digest[16..], 2, 4)
 
   var next = [u8(0); 16]
-  next.store_le64(0, siphash.siphash(secret, "low half"))
-  next.store_le64(8, siphash.siphash(secret, "high half"))
+  next.store_le64(0, siphash.siphash(secret, keys_digest[..16]))
+  next.store_le64(8, siphash.siphash(secret, keys_digest[16..]))
   next
 }
 
@@ -328,18 +370,36 @@ pub spec fn HashTable.agrees_except(self, key: u64, earlier: HashTable<V>) -> Bo
 
 pub spec fn HashTable.current_secret(self) -> [u8; 16] { @secret }
 
-spec data Changes { count: Int }
+spec data Changes { keys: List<u64>, count: Int }
 
 spec fn secret_after(first: [u8; 16], changes: Changes) -> [u8; 16] {
   decreases changes.count
 
   if changes.count <= 0 { return first }
-  next_secret(secret_after(first, Changes { count: changes.count - 1 }))
+  next_secret(
+    secret_after(first, Changes { ..changes, count: changes.count - 1 }),
+    sha256.sha256_of(bytes_of(changes.keys)),
+  )
 }
 
 // Whether a secret is the first one, or comes from it by next_secret alone.
 pub spec fn descends_from(secret: [u8; 16], first: [u8; 16]) -> Bool {
   secret == first or any changes: Changes { secret == secret_after(first, changes) }
+}
+
+// Whether the secret is still the first one, or comes from it and all the keys that are now held.
+spec fn HashTable.mixes_keys_into(self, first: [u8; 16]) -> Bool {
+  @secret == first or any changes: Changes {
+    @secret == secret_after(first, changes)
+      and every key: u64 { changes.keys.has(key) == (@value_of(key) is not none) }
+  }
+}
+
+spec fn bytes_of(keys: [u64]) -> [u8] {
+  claim result.size == 8 * keys.size
+
+  last = keys.last() else return []
+  bytes_of(keys[..keys.size - 1]) + last.le_bytes()
 }
 
 spec fn home_slot(secret: [u8; 16], key: u64, capacity: Int) -> Int {

@@ -122,24 +122,31 @@ test "an attacker who keeps finding collisions never makes a chain of over 48" {
   for n, key in keys { expect numbers.get(key) == n }
 }
 
-// No claim says that insert ends, so only this shows that it gets past a bad new secret.
-test "one insert goes on changing the secret until it finds one that has no long chain" {
-  // Each of three secrets gets 49 keys that collide under it. Those for the first are added last.
-  var keys = List<u64>(), later_secret = secret
-  for _ in 0..3 {
-    keys = roomy_table(later_secret).keys_at(0, 49) + keys
-    later_secret = next_secret(later_secret)
+// No claim says that insert ends, so only this shows that it gets past a bad new secret. Nobody can
+// prepare one, so this table is far too full, and most secrets leave it with a long chain.
+test "a table goes on changing its secret until it finds one that has no long chain" {
+  var most_changes = 0
+  for byte in 0..16 {
+    var numbers = HashTable<Int>.new([u8(byte); 16])
+    numbers.rehash(64)
+    for n in 0..62 { _ = numbers.place(u64(n), n) }  // An insert would make the table grow.
+    numbers.size = 62
+
+    keys_digest = digest(numbers.keys())
+    var tried = copy numbers, changes = 0
+    while longest_run(tried) > 48 {
+      tried.secret = next_secret(tried.secret, keys_digest)
+      tried.rehash(64)
+      changes += 1
+    }
+
+    numbers.scatter()
+    expect numbers.secret == tried.secret and longest_run(numbers) <= 48
+    for n in 0..62 { expect numbers.get(u64(n)) == n }
+    most_changes = max(most_changes, changes)
   }
 
-  var numbers = roomy_table(secret)
-  for n, key in keys {
-    numbers.insert(key, n)
-    expect numbers.secret == secret or numbers.secret == later_secret
-    expect longest_run(numbers) <= 48
-  }
-
-  expect numbers.secret == later_secret
-  for n, key in keys { expect numbers.get(key) == n }
+  expect most_changes >= 3
 }
 
 test "a key that joins two chains counts both, though no key is away from its home" {
@@ -151,7 +158,7 @@ test "a key that joins two chains counts both, though no key is away from its ho
   expect longest_run(numbers) <= 8 and numbers.size == 49
 }
 
-// The numbers in the next two tests come from another implementation of SipHash.
+// The numbers in the next two tests come from other implementations of SipHash and SHA-256.
 const counting_secret: [u8; 16] = [0, 1, 2, 3, 4, 5, 6, 7, 8, 9, 10, 11, 12, 13, 14, 15]
 
 test "a key's home is its SipHash-1-3 under the secret" {
@@ -172,9 +179,9 @@ fn secret_after_flood(first_secret: [u8; 16], others: [u64] = []) -> [u8; 16] {
   numbers.secret
 }
 
-test "a changed secret is two SipHash-2-4 values under the old one" {
+test "a changed secret is two SipHash-2-4 values, under the old one, of the keys' SHA-256" {
   changed = secret_after_flood(counting_secret)
-  expect changed.le64(0) == 0xf505_16eb_e025_35bd and changed.le64(8) == 0x7277_4576_5419_d6e3
+  expect changed.le64(0) == 0x8ede_fbaa_12d4_3dcc and changed.le64(8) == 0x2690_c963_6a98_8879
 }
 
 test "both halves of a changed secret depend on every byte of the old one" {
@@ -223,5 +230,5 @@ pub fn home_of(numbers: HashTable<Int>, key: u64) -> Size { numbers.home(key) }
 // The secret that a table would have if it took a key without growing, and changed its secret once.
 pub fn secret_one_change_on(take numbers: HashTable<Int>, key: u64) -> [u8; 16] {
   _ = numbers.place(key, 0)
-  next_secret(numbers.secret)
+  next_secret(numbers.secret, digest(numbers.keys()))
 }
