@@ -46,6 +46,8 @@
 19. A guest that knows the secret, the code and every entry has no practical way to prepare for a
     series of secrets, by entries or by devices, so that one call goes through them. It may force
     one change after another, in separate calls, and the pause for each is accepted.
+20. The count of devices is exactly the number that have entries or are masked. Asking for it takes
+    constant time, and never allocates, frees or panics.
 
 ## Other rules
 - A device, a message's data, a destination and a vector are 32 bits each, and every value is

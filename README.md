@@ -131,6 +131,7 @@ fn main() {
 | `list_device(device, visit)` | Calls `visit` with each entry's `data`, `target`, `status` and `has_own_mask`. | never |
 | `is_device_masked(device)` | Returns whether its mask is set. | never |
 | `device_size(device)` | Counts its entries. | never |
+| `device_count()` | Counts the devices that have entries or are masked, each once, in constant time. | never |
 
 - These accept any device number. None is refused, or counts a fault.
 - A device stays masked until it's unmasked or unplugged, even if all its entries are removed.
@@ -213,8 +214,11 @@ never makes the table grow.
 
 A table takes 128 to 256 bytes for each entry that it held at its fullest, and the same for each
 device, and up to twice that while a call moves them. A device only counts while it has entries or
-is masked. The table never shrinks, and has no limit of its own, so limit how many entries each
-guest may add, and unplug a device's old number when it's renumbered.
+is masked. The table never shrinks, and has no limit of its own.
+
+**Running out of memory ends the process,** so you have to limit both `size()` and `device_count()`.
+A masked device takes memory even if it has no entries, and `size()` doesn't show it. Limit each
+guest's share of both, and unplug a device's old number when it's renumbered.
 
 ## What's proved
 **Entries**

@@ -41,6 +41,9 @@ pub fn Devices.get(self, number: u32) -> Device {
   @stored.get(number) else Device {}
 }
 
+// How many devices aren't blank.
+pub fn Devices.count(self) -> Size { @stored.size }
+
 // Stores a device that isn't blank. It may allocate.
 pub fn Devices.put(edit self, number: u32, device: Device) {
   proved require is_in_use(device)

@@ -12,8 +12,6 @@ test "a device is only stored while it isn't blank" {
   expect devices.get(5).is_blank() and devices.stored.size == 0
 }
 
-pub fn stored_count(devices: Devices) -> Size { devices.stored.size }
-
 pub fn stored_replica(devices: Devices) -> HashTable<Int> { replica(devices.stored) }
 
 // The order in which 32 numbers are stored, which is all that shows where they were placed.

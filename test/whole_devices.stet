@@ -105,6 +105,24 @@ fn hold_all(edit irqs: Table, size: Int) {
   }
 }
 
+fn count_masked_devices(edit irqs: Table) {
+  for device in 0..1_000_000 { irqs.mask_device(u32(device)) }
+  expect_devices(irqs, 1_000_000)
+  for device in 0..1_000_000 by 2 {
+    irqs.unmask_device(u32(device), _ => {})
+  }
+
+  expect_devices(irqs, 500_000)
+  for device in 1..1_000_000 by 2 { _ = irqs.unplug(u32(device)) }
+  expect_devices(irqs, 0)
+}
+
+fn expect_devices(irqs: Table, count: Size) {
+  if irqs.size() != 0 or irqs.device_count() != count {
+    panic("there were {irqs.size()} entries and {irqs.device_count()} devices")
+  }
+}
+
 fn with_table<E>(body: fn(edit Table) fails E) {
   var irqs = Table.new([7; 16])
   body(edit irqs) catch _ { panic("a call was refused") }
@@ -116,4 +134,5 @@ fn main() {
   with_table((edit irqs) => one_large_device(edit irqs))
   with_table((edit irqs) => change_all_data(edit irqs))
   with_table((edit irqs) => whole_large_device(edit irqs))
+  with_table((edit irqs) => count_masked_devices(edit irqs))
 }

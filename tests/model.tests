@@ -59,6 +59,10 @@ fn PlainTable.has_own_mask(self, message: Message) -> Bool? {
   @entries.first_where(entry => entry.message == message)?.is_masked
 }
 
+fn PlainTable.device_count(self) -> Size {
+  Set.of(@entries.map(entry => entry.message.device)).union(@masked_devices).size
+}
+
 // The entries are kept in the order in which they were added.
 fn PlainTable.list(self, device: u32) -> List<ListedEntry> {
   @entries.filter(entry => entry.message.device == device).map(entry => ListedEntry {
@@ -203,6 +207,7 @@ fn expect_agreement(secret: [u8; 16], steps: [(Message, Action)], faults: u64 = 
     }
 
     expect irqs.size() == plain.entries.size and irqs.faults == plain.faults
+    expect irqs.device_count() == plain.device_count()
   }
 
   for (message, _) in steps { expect_same_answers(irqs, plain, message) }

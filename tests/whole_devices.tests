@@ -1,5 +1,5 @@
 // The calls that take a device's number.
-import remap { Entry }
+import remap { DuplicateEntry, Entry, NoEntry }
 import ./helpers { list, listed, message, release, release_device, send, to, with_table }
 
 test "unmasking a device delivers what only its mask held, oldest first" {
@@ -123,5 +123,41 @@ test "the order survives any three removals, each followed by an add or not" {
 
       expect list(irqs, 1) == order.map(other => listed(other, to(0, other), :unmasked))
     }
+  })
+}
+
+test "a device is counted once, while it has entries or is masked" {
+  last: u32 = 4_294_967_295
+  expect 0 == with_table((edit irqs) => {
+    expect irqs.device_count() == 0
+    irqs.add(message(1, 7), to(0, 65))
+    irqs.add(message(1, 8), to(0, 66))
+    expect irqs.device_count() == 1
+    irqs.mask_device(1)
+    expect irqs.device_count() == 1
+    for _ in 0..2 { irqs.mask_device(last) }
+    expect irqs.device_count() == 2
+    for data in [7, 8] { _ = irqs.remove(message(1, u32(data))) }
+    expect irqs.device_count() == 2 and irqs.size() == 0
+    expect release_device(edit irqs, 1) == [] and irqs.device_count() == 1
+    expect irqs.unplug(last) == 0 and irqs.device_count() == 0
+  })
+}
+
+test "a device isn't counted just because a call names it" {
+  expect 0 == with_table((edit irqs) => {
+    irqs.add(message(1, 7), to(0, 65))
+    expect irqs.device_count() == 1
+    expect send(edit irqs, 2, 7) == (:fault, []) and irqs.device_count() == 1
+    expect irqs.retarget(message(3, 7), to(1, 66)) fails NoEntry { message: message(3, 7) }
+    expect irqs.device_count() == 1
+    expect release_device(edit irqs, 4) == [] and irqs.device_count() == 1
+    expect irqs.unplug(5) == 0 and irqs.device_count() == 1
+    expect list(irqs, 6) == [] and irqs.device_count() == 1
+    expect irqs.add(message(1, 7), to(1, 66)) fails DuplicateEntry { message: message(1, 7) }
+    expect irqs.device_count() == 1
+    irqs.change_data(message(1, 7), 9)
+    expect irqs.device_count() == 1
+    expect irqs.remove(message(1, 9)) is not none and irqs.device_count() == 0
   })
 }
