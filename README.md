@@ -261,7 +261,8 @@ guest's share of both, and unplug a device's old number when it's renumbered.
   `device_size` counts them. `add` puts an entry last in that order, `remove` and `unplug` take
   entries out of it, `change_data` leaves an entry in its place, and nothing else changes it.
 - `unplug` leaves a device unmasked and with no entries, and returns how many were pending.
-- A device that's unmasked and has no entries isn't stored.
+- A device that's unmasked and has no entries isn't stored. `device_count` is exactly the number of
+  devices that have entries or are masked.
 
 **Flooding**
 - After every call, no chain is longer than 48 slots, whatever the messages, the device numbers and
@@ -272,8 +273,8 @@ guest's share of both, and unplug a device's old number when it's renumbered.
 
 **The interrupt path**
 - `lookup`, `has_own_mask`, `receive`, `mask`, `unmask`, `retarget`, `size`, `unmask_device`,
-  `list_device`, `is_device_masked` and `device_size` never allocate or free, and always end, as
-  long as the same is true of your `inject` or `visit`.
+  `list_device`, `is_device_masked`, `device_size` and `device_count` never allocate or free, and
+  always end, as long as the same is true of your `inject` or `visit`.
 - They never panic either, unless your `inject` or `visit` does, whatever the message or the device
   is and whatever came before it. `add`, `remove`, `change_data`, `mask_device` and `unplug` never
   panic, and `remove` and `unplug` always end.

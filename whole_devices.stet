@@ -160,6 +160,8 @@ pub fn Table.device_count(self) -> Size {
   claim never panics
   claim terminates
 
+  claim result == count_numbers(device => @device_size(device) > 0 or @is_device_masked(device))
+
   @devices.count()
 }
 
