@@ -1,11 +1,7 @@
 # Notes
 
 ## Open questions
-- What should changing an entry's data do if another entry of that device already has the new data?
-  The ticket allows "any 32-bit data", and doesn't mention this case. Replacing or merging would
-  lose the other entry or its pending message, against rules 2 and 7. So the call is refused with
-  `DuplicateEntry`, as `add` is, and changes nothing. A guest can cause this, as when it swaps two
-  entries' data, so the hypervisor has to expect it.
+None.
 
 ## Rules that must always hold
 1. A message only ever goes where its own entry says. One that matches no entry is reported as a
@@ -48,6 +44,8 @@
     one change after another, in separate calls, and the pause for each is accepted.
 20. The count of devices is exactly the number that have entries or are masked. Asking for it takes
     constant time, and never allocates, frees or panics.
+21. Changing an entry's data to data that another of its device's entries has is refused, and
+    changes nothing.
 
 ## Other rules
 - A device, a message's data, a destination and a vector are 32 bits each, and every value is
