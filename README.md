@@ -205,9 +205,12 @@ On a shared x86-64 machine, bench/main.stet takes about this long:
 | `remove` | 55 ns | 200 ns |
 | A call on a whole device, for each of its entries | 20 to 30 ns | 160 ns |
 
-An `add` that changes the secret, or makes the table grow, moves every entry. With a million entries
-that takes 100 to 200 ms, and if the table is behind a lock, every interrupt waits for it. An `add`
-or a `mask_device` for a new device can move every device in the same way.
+An `add` that changes the secret, or makes the table grow, moves every entry. With a million
+entries, a change of secret takes 240 to 410 ms. Growing takes 150 to 270 ms, and has taken 380 on
+another machine. If the table is behind a lock, every interrupt waits for it, and a guest can force
+a change of secret by timing its messages. An `add` or a `mask_device` for a new device can move
+every device in the same way, which takes about as long for a million of them. If one call needs
+several of these moves, their times add up.
 
 A `change_data` takes two or three times as long as a `remove`. It can change the secret too, but it
 never makes the table grow.

@@ -1,6 +1,7 @@
 // Times each operation on tables of several sizes, and checks what they deliver as it goes.
 import random
 import remap { Message, Table, Target }
+import siphash
 
 const calls = 4_000_000
 
@@ -111,6 +112,36 @@ fn measure_devices(edit irqs: Table, size: Int) {
   Console.print("  whole devices, for each entry: {mask}, {list}, {unmask}, {unplug}")
 }
 
+fn longest_add(edit irqs: Table, messages: [Message]) -> Text {
+  var longest = 0s
+  for added in messages {
+    start = Clock.monotonic()
+    irqs.add(added, Target { destination: 0, vector: 0 })
+    longest = max(longest, Clock.monotonic() - start)
+  }
+
+  "{longest.ms()} ms"
+}
+
+// Times the two kinds of add that move every entry, in a new table that it fills to about a
+// million.
+fn measure_pauses(edit irqs: Table, secret: [u8; 16]) {
+  size = 1 << 20
+  _ = longest_add(edit irqs, List.filled_by(size - 64, n => message(n)))
+
+  // These start their searches in the first 24 slots, so they make a chain of over 48.
+  var colliding = List<Message>(), data: u32 = 0
+  while colliding.size < 64 {
+    home = siphash.siphash13(secret, (u64(9_999) << 32) | u64(data), []) % u64(4 * size)
+    if home < 24 { colliding.push(Message { device: 9_999, data }) }
+    data += 1
+  }
+
+  change = longest_add(edit irqs, colliding)
+  grow = longest_add(edit irqs, [message(size)])
+  Console.print("{size.with_commas()} entries, in one add: new secret {change}, growth {grow}")
+}
+
 fn main() {
   var secret = [u8(0); 16]
   secret.copy_from(Random.bytes(16))
@@ -123,4 +154,8 @@ fn main() {
     measure_devices(edit irqs, size) catch e { panic("{e}") }
     _ = irqs.close()
   }
+
+  var irqs = Table.new(secret)
+  measure_pauses(edit irqs, secret) catch e { panic("{e}") }
+  _ = irqs.close()
 }
