@@ -54,7 +54,8 @@ fn main() {
 - `inject` is your code for raising a vector. It's called before the table's call returns, so the
   target can't be stale. It's part of the interrupt path, and the package's proofs can't see it, so
   put the three claims on your own handlers, as above. They need no precondition and no test of
-  `faults`. If your `inject` can panic, leave out `claim never panics`.
+  `faults`. If your `inject` can panic, leave out `claim never panics`, and see the warning about locks
+  below.
 - It's your job to keep the secret hidden from every guest. The table derives each later one from
   the one before and from its entries, and takes no other random bytes.
 - `faults` stops at 18,446,744,073,709,551,615, so a full count means at least that many faults.
@@ -65,6 +66,9 @@ fn main() {
   path, including those that fail.
 - A table has no lock of its own. To share one between cores, keep it in a locked type, as
   tests/cores.tests does.
+- **If `inject` panics while the table is behind a lock, the whole process ends,** and every guest
+  with it, even inside `tasks.isolated`. The table accepts any destination and vector, so check a
+  guest's target before you store it with `add` or `retarget`, and not in `inject`.
 
 demo/main.stet is a longer example, which `stet build demo/main.stet -o tmp/demo` builds.
 
