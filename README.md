@@ -185,6 +185,17 @@ fn main() {
   the device and the new data, and nothing changes. A guest can cause that, so handle it. To swap
   two entries' data, first give one of them data that's unused.
 
+## From another language
+The package is for programs in Stet, and exports nothing. Nor can a project that imports it export a
+handle that holds a `Table`. That build is refused with `not-yours`, because a table holds values
+that must be finished, and a handle may only hold those if they're the project's own.
+
+To get round that, copy the source in as your project's own modules, in place of `stet add`. Put
+remap.stet, whole_devices.stet, devices.stet, hash_table.stet and proofs/ in one folder, and import
+it by its path, as in `import ./remap/remap`. Then put the table in a `pub unique type` of your own,
+export its methods, including one that closes it, and build with `--lib c`. `--lib rust` and
+`--lib python` refuse such a handle even then, so from those languages, call the C library.
+
 ## Speed
 A lookup is one SipHash-1-3 and a scan along one chain, which is a run of slots that are all in use.
 It usually reads one or two slots, and at most 49. A guest might find collisions by timing its
