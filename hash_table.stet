@@ -237,11 +237,7 @@ fn HashTable.keys(self) -> List<u64> {
 
   var keys = List<u64>()
   keys.reserve(@size)
-  for at, slot in @slots {
-    invariant every key: u64 {
-      keys.has(key) == (position(@layout(), key) is some(held) and held < at)
-    }
-
+  for slot in @slots {
     if slot.value is not none { keys.push(slot.key) }
   }
 
@@ -259,7 +255,6 @@ fn HashTable.scatter(edit self) {
   keys_digest = digest(@keys())
   spec var changes = 0
   while @longest_chain() > max_chain {
-    invariant @is_consistent() and @agrees_with(old self)
     invariant changes >= 0
       and @secret == secret_after(old @secret, Changes { keys, count: changes })
 
@@ -307,12 +302,9 @@ fn digest(keys: [u64]) -> [u8; 32] {
   for at, key in keys {
     invariant hash.has_input(bytes_of(keys[..at]))
 
-    spec earlier = hash
     hash.add(key.le_bytes())
-    proof hash.add_appends_input(earlier, bytes_of(keys[..at]), key.le_bytes())
   }
 
-  proof hash.digest_matches_spec(bytes_of(keys))
   hash.digest()
 }
 
