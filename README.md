@@ -54,8 +54,8 @@ fn main() {
 - `inject` is your code for raising a vector. It's called before the table's call returns, so the
   target can't be stale. It's part of the interrupt path, and the package's proofs can't see it, so
   put the three claims on your own handlers, as above. They need no precondition and no test of
-  `faults`. If your `inject` can panic, leave out `claim never panics`, and see the warning about locks
-  below.
+  `faults`. If your `inject` can panic, leave out `claim never panics`, and see the warning about
+  locks below.
 - It's your job to keep the secret hidden from every guest. The table derives each later one from
   the one before and from its entries, and takes no other random bytes.
 - `faults` stops at 18,446,744,073,709,551,615, so a full count means at least that many faults.
@@ -194,7 +194,7 @@ To get round that, copy the source in as your project's own modules, in place of
 remap.stet, whole_devices.stet, devices.stet, hash_table.stet and proofs/ in one folder, and import
 it by its path, as in `import ./remap/remap`. Then put the table in a `pub unique type` of your own,
 export its methods, including one that closes it, and build with `--lib c`. `--lib rust` and
-`--lib python` refuse such a handle even then, so from those languages, call the C library.
+`--lib python` refuse such a handle even then, so those languages have to go through C.
 
 ## Speed
 A lookup is one SipHash-1-3 and a scan along one chain, which is a run of slots that are all in use.
