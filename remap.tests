@@ -1,25 +1,11 @@
 import ./devices { device_placement, stored_replica }
 import ./hash_table { replica }
+import ./tests/helpers { full_count, secret, send, unmask, with_table }
 
-const secret: [u8; 16] = [7; 16]
 const disk = Message { device: 0x0100, data: 1 }
 const network = Message { device: 0x0200, data: 1 }
 const first = Target { destination: 0, vector: 0x41 }
 const second = Target { destination: 3, vector: 0x52 }
-
-// Sends a message, and returns its outcome with all that it delivered.
-fn Table.ring(edit self, message: Message) -> (Outcome, List<Target>) {
-  var delivered = List<Target>()
-  outcome = @receive(message, target => delivered.push(target))
-  (outcome, delivered)
-}
-
-// Unmasks an entry, and returns all that it delivered.
-fn Table.release(edit self, message: Message) -> List<Target> {
-  var delivered = List<Target>()
-  @unmask(message, target => delivered.push(target))
-  delivered
-}
 
 // Makes an empty table that has counted some faults, since no test could send enough to fill it.
 pub fn table_with_faults(given: [u8; 16], faults: u64) -> Table {
@@ -32,22 +18,12 @@ pub fn table_with_faults(given: [u8; 16], faults: u64) -> Table {
 pub fn entries_replica(irqs: Table) -> HashTable<Int> { replica(irqs.entries) }
 pub fn devices_replica(irqs: Table) -> HashTable<Int> { stored_replica(irqs.devices) }
 
-fn with_table<E>(body: fn(edit Table) fails E) fails E {
-  var irqs = Table.new(secret)
-  body(edit irqs) catch e {
-    _ = irqs.close()
-    fail e
-  }
-
-  _ = irqs.close()
-}
-
 test "two devices that write the same data each reach their own target" {
   with_table((edit irqs) => {
     irqs.add(disk, first)
     irqs.add(network, second)
-    expect irqs.ring(disk) == (:delivered, [first])
-    expect irqs.ring(network) == (:delivered, [second])
+    expect send(edit irqs, disk) == (:delivered, [first])
+    expect send(edit irqs, network) == (:delivered, [second])
     expect irqs.size() == 2 and irqs.faults == 0
   })
 }
@@ -55,21 +31,19 @@ test "two devices that write the same data each reach their own target" {
 test "a message that matches no entry is a fault, and goes nowhere" {
   with_table((edit irqs) => {
     irqs.add(disk, first)
-    expect irqs.ring(network) == (:fault, [])
-    expect irqs.ring(Message { ..disk, data: 2 }) == (:fault, [])
-    expect irqs.ring(Message { device: disk.data, data: disk.device }) == (:fault, [])
+    expect send(edit irqs, network) == (:fault, [])
+    expect send(edit irqs, Message { ..disk, data: 2 }) == (:fault, [])
+    expect send(edit irqs, Message { device: disk.data, data: disk.device }) == (:fault, [])
     expect irqs.lookup(network) is none
     expect irqs.faults == 3
   })
 }
 
-const full_count: u64 = 18_446_744_073_709_551_615
-
 test "the fault count stops at its maximum, and a fault is still reported there" {
   with_table((edit irqs) => {
     irqs.faults = full_count - 1
     for _ in 0..3 {
-      expect irqs.ring(disk) == (:fault, []) and irqs.faults == full_count
+      expect send(edit irqs, disk) == (:fault, []) and irqs.faults == full_count
     }
   })
 }
@@ -81,9 +55,9 @@ test "messages are delivered and held as usual when the fault count is full" {
     irqs.faults = full_count
     irqs.add(unmasked, first)
     irqs.add(masked, second, is_masked: true)
-    expect irqs.ring(unmasked) == (:delivered, [first])
-    for _ in 0..2 { expect irqs.ring(masked) == (:held, []) }
-    expect irqs.release(masked) == [second]
+    expect send(edit irqs, unmasked) == (:delivered, [first])
+    for _ in 0..2 { expect send(edit irqs, masked) == (:held, []) }
+    expect unmask(edit irqs, masked) == [second]
     expect irqs.faults == full_count
   })
 }
@@ -100,7 +74,9 @@ test "every bit of the device and the data tells entries apart" {
 
   with_table((edit irqs) => {
     for message in messages { irqs.add(message, echo(message)) }
-    for message in messages { expect irqs.ring(message) == (:delivered, [echo(message)]) }
+    for message in messages {
+      expect send(edit irqs, message) == (:delivered, [echo(message)])
+    }
   })
 }
 
@@ -111,7 +87,7 @@ test "a second entry for a message is refused, and the first one stays" {
   with_table((edit irqs) => {
     irqs.add(disk, first)
     expect irqs.add(disk, second) fails DuplicateEntry { message: disk }
-    expect irqs.ring(disk) == (:delivered, [first]) and irqs.size() == 1
+    expect send(edit irqs, disk) == (:delivered, [first]) and irqs.size() == 1
   })
 }
 
@@ -122,7 +98,8 @@ test "a message whose entry was removed is a fault" {
     irqs.add(disk, first)
     irqs.add(network, second)
     expect irqs.remove(disk) is not none and irqs.remove(disk) is none
-    expect irqs.ring(disk) == (:fault, []) and irqs.ring(network) == (:delivered, [second])
+    expect send(edit irqs, disk) == (:fault, [])
+      and send(edit irqs, network) == (:delivered, [second])
     expect irqs.size() == 1 and irqs.faults == 1
   })
 }
@@ -132,10 +109,10 @@ test "unmasking delivers once, however many messages arrived" {
   with_table((edit irqs) => {
     irqs.add(disk, first)
     irqs.mask(disk)
-    for _ in 0..count { expect irqs.ring(disk) == (:held, []) }
-    expect irqs.release(disk) == if count == 0 { [] } else { [first] }
-    expect irqs.release(disk) == []
-    expect irqs.ring(disk) == (:delivered, [first]) and irqs.faults == 0
+    for _ in 0..count { expect send(edit irqs, disk) == (:held, []) }
+    expect unmask(edit irqs, disk) == if count == 0 { [] } else { [first] }
+    expect unmask(edit irqs, disk) == []
+    expect send(edit irqs, disk) == (:delivered, [first]) and irqs.faults == 0
   })
 }
 
@@ -143,10 +120,10 @@ test "masking an entry again keeps its pending message" {
   with_table((edit irqs) => {
     irqs.add(disk, first, is_masked: true)
     expect irqs.lookup(disk) == Entry { target: first, status: :masked }
-    expect irqs.ring(disk) == (:held, [])
+    expect send(edit irqs, disk) == (:held, [])
     irqs.mask(disk)
     expect irqs.lookup(disk) == Entry { target: first, status: :pending }
-    expect irqs.release(disk) == [first]
+    expect unmask(edit irqs, disk) == [first]
     expect irqs.lookup(disk) == Entry { target: first, status: :unmasked }
   })
 }
@@ -154,18 +131,18 @@ test "masking an entry again keeps its pending message" {
 test "a pending message goes with its entry, and doesn't come back with a new one" {
   with_table((edit irqs) => {
     irqs.add(disk, first, is_masked: true)
-    expect irqs.ring(disk) == (:held, [])
+    expect send(edit irqs, disk) == (:held, [])
     expect irqs.remove(disk) == Entry { target: first, status: :pending }
-    expect irqs.release(disk) fails NoEntry { message: disk }
+    expect unmask(edit irqs, disk) fails NoEntry { message: disk }
     irqs.add(disk, second, is_masked: true)
-    expect irqs.release(disk) == []
+    expect unmask(edit irqs, disk) == []
   })
 }
 
 test "masking or unmasking a message with no entry is refused, and isn't a fault" {
   with_table((edit irqs) => {
     expect irqs.mask(disk) fails NoEntry { message: disk }
-    expect irqs.release(disk) fails NoEntry { message: disk }
+    expect unmask(edit irqs, disk) fails NoEntry { message: disk }
     expect irqs.size() == 0 and irqs.faults == 0
   })
 }
@@ -178,7 +155,7 @@ const wide = Message { device: 4_294_967_294, data: 2_147_549_699 }
 test "a call that finds no entry names the whole message" {
   with_table((edit irqs) => {
     expect irqs.mask(wide) fails NoEntry { message: wide }
-    expect irqs.release(wide) fails NoEntry { message: wide }
+    expect unmask(edit irqs, wide) fails NoEntry { message: wide }
     expect irqs.retarget(wide, first) fails NoEntry { message: wide }
     expect irqs.faults == 0
   })
@@ -187,9 +164,9 @@ test "a call that finds no entry names the whole message" {
 expect "{NoEntry { message: wide }}" == "device 4294967294 has no entry for data 2147549699"
 
 test "a refused add names the whole message, and leaves its entry pending" {
-  with_table((edit irqs) => {
+  with_table(dropped_at_close: 1, (edit irqs) => {
     irqs.add(wide, first, is_masked: true)
-    expect irqs.ring(wide) == (:held, [])
+    expect send(edit irqs, wide) == (:held, [])
     expect irqs.add(wide, second) fails DuplicateEntry { message: wide }
     expect irqs.lookup(wide) == Entry { target: first, status: :pending }
   })
@@ -203,11 +180,11 @@ test "pending messages outlast the table's growth and their neighbors' removal" 
   with_table((edit irqs) => {
     for message in messages {
       irqs.add(message, echo(message), is_masked: true)
-      expect irqs.ring(message) == (:held, [])
+      expect send(edit irqs, message) == (:held, [])
     }
 
     for message in messages[..500] { expect irqs.remove(message)?.status == :pending }
-    for message in messages[500..] { expect irqs.release(message) == [echo(message)] }
+    for message in messages[500..] { expect unmask(edit irqs, message) == [echo(message)] }
   })
 }
 
@@ -216,7 +193,7 @@ test "closing a table counts the pending messages that it drops" {
   for data in 0..5 {
     message = Message { device: 1, data: u32(data) }
     irqs.add(message, first, is_masked: data > 0) catch e { panic("{e}") }
-    if data < 4 { _ = irqs.ring(message) }
+    if data < 4 { _ = send(edit irqs, message) }
   }
 
   expect irqs.close() == 3
@@ -225,11 +202,11 @@ test "closing a table counts the pending messages that it drops" {
 test "a pending message goes to the target that its entry has when it's unmasked" {
   with_table((edit irqs) => {
     irqs.add(disk, first, is_masked: true)
-    expect irqs.ring(disk) == (:held, [])
+    expect send(edit irqs, disk) == (:held, [])
     irqs.retarget(disk, second)
-    expect irqs.release(disk) == [second]
+    expect unmask(edit irqs, disk) == [second]
     irqs.retarget(disk, first)
-    expect irqs.ring(disk) == (:delivered, [first])
+    expect send(edit irqs, disk) == (:delivered, [first])
     expect irqs.retarget(network, first) fails NoEntry { message: network }
   })
 }

@@ -71,8 +71,8 @@ test "cores that clear both masks deliver a pending message once, unless it's un
     Machine { irqs, history, delivered } = take machine
     expect irqs.close() == 0
     plugged_in = history[..history.find(:unplug) else panic("every action is in the history")]
-    was_released = plugged_in.has(:unmask) and plugged_in.has(:unmask_device)
-    expect delivered == if was_released { [first] } else { [] }
+    was_unmasked = plugged_in.has(:unmask) and plugged_in.has(:unmask_device)
+    expect delivered == if was_unmasked { [first] } else { [] }
   })
 }
 

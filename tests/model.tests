@@ -4,8 +4,7 @@ import remap {
   DuplicateEntry, Entry, ListedEntry, Message, NoEntry, Outcome, Status, Table, Target,
   table_with_faults,
 }
-
-const full_count: u64 = 18_446_744_073_709_551_615
+import ./helpers { full_count, list }
 
 // It counts every message that arrives while it's masked, where the table keeps only one.
 data PlainEntry { message: Message, target: Target, is_masked: Bool, arrivals: Int = 0 }
@@ -95,7 +94,7 @@ fn PlainTable.apply(edit self, message: Message, action: Action) -> Answer {
     :mask => @entries[at].is_masked = true
     :unmask => {
       @entries[at].is_masked = false
-      @deliver_released()
+      @deliver_owed()
     }
     :retarget(target) => @entries[at].target = target
     :change_data(data) => {
@@ -130,7 +129,7 @@ fn PlainTable.apply_to_device(edit self, device: u32, action: DeviceAction) -> A
     :mask => @masked_devices.add(device)
     :unmask => {
       @masked_devices.swap_remove(device)
-      @deliver_released()
+      @deliver_owed()
     }
     :unplug => {
       dropped = @entries.count(entry => entry.message.device == device and entry.arrivals > 0)
@@ -144,7 +143,7 @@ fn PlainTable.apply_to_device(edit self, device: u32, action: DeviceAction) -> A
 }
 
 // Delivers once for each entry that had arrivals, and that no mask holds any more.
-fn PlainTable.deliver_released(edit self) {
+fn PlainTable.deliver_owed(edit self) {
   for at in 0..@entries.size {
     if @entries[at].arrivals > 0 and not @holds(@entries[at]) {
       @delivered.push(@entries[at].target)
@@ -190,8 +189,7 @@ fn expect_same_answers(irqs: Table, plain: PlainTable, message: Message) {
   expect irqs.has_own_mask(message) == plain.has_own_mask(message)
   expect irqs.is_device_masked(message.device) == plain.masked_devices.has(message.device)
 
-  var listed = List<ListedEntry>()
-  irqs.list_device(message.device, entry => listed.push(entry))
+  listed = list(irqs, message.device)
   expect listed == plain.list(message.device) and irqs.device_size(message.device) == listed.size
 }
 

@@ -1,72 +1,72 @@
 // The calls that take a device's number.
 import remap { DuplicateEntry, Entry, NoEntry }
-import ./helpers { list, listed, message, release, release_device, send, to, with_table }
+import ./helpers { list, listed, message, send, to, unmask, unmask_device, with_table }
 
 test "unmasking a device delivers what only its mask held, oldest first" {
-  expect 0 == with_table((edit irqs) => {
+  with_table((edit irqs) => {
     irqs.add(message(1, 7), to(0, 65))
     irqs.add(message(1, 3), to(1, 66))
     irqs.add(message(1, 5), to(2, 67), is_masked: true)
     irqs.add(message(2, 7), to(3, 68))
     for _ in 0..2 { irqs.mask_device(1) }
-    for data in [3, 3, 5, 7] { expect send(edit irqs, 1, u32(data)) == (:held, []) }
-    expect send(edit irqs, 2, 7) == (:delivered, [to(3, 68)])
-    expect release_device(edit irqs, 1) == [to(0, 65), to(1, 66)]
-    expect release_device(edit irqs, 1) == []
+    for data in [3, 3, 5, 7] { expect send(edit irqs, message(1, u32(data))) == (:held, []) }
+    expect send(edit irqs, message(2, 7)) == (:delivered, [to(3, 68)])
+    expect unmask_device(edit irqs, 1) == [to(0, 65), to(1, 66)]
+    expect unmask_device(edit irqs, 1) == []
     expect irqs.lookup(message(1, 5))?.status == :pending
-    expect release(edit irqs, 1, 5) == [to(2, 67)]
+    expect unmask(edit irqs, message(1, 5)) == [to(2, 67)]
   })
 }
 
 test "an entry that's unmasked while its device is masked keeps its message for the device" {
-  expect 0 == with_table((edit irqs) => {
+  with_table((edit irqs) => {
     irqs.add(message(1, 1), to(0, 65), is_masked: true)
-    expect send(edit irqs, 1, 1) == (:held, [])
+    expect send(edit irqs, message(1, 1)) == (:held, [])
     irqs.mask_device(1)
-    expect release(edit irqs, 1, 1) == []
+    expect unmask(edit irqs, message(1, 1)) == []
     expect irqs.lookup(message(1, 1))?.status == :pending
     expect irqs.has_own_mask(message(1, 1)) == false
     irqs.retarget(message(1, 1), to(2, 80))
-    expect send(edit irqs, 1, 1) == (:held, [])
-    expect release_device(edit irqs, 1) == [to(2, 80)]
+    expect send(edit irqs, message(1, 1)) == (:held, [])
+    expect unmask_device(edit irqs, 1) == [to(2, 80)]
     expect irqs.lookup(message(1, 1))?.status == :unmasked
   })
 }
 
 test "an entry that's masked while its device is keeps its message after the device is unmasked" {
-  expect 0 == with_table((edit irqs) => {
+  with_table((edit irqs) => {
     irqs.add(message(1, 1), to(0, 65))
     irqs.mask_device(1)
-    expect send(edit irqs, 1, 1) == (:held, [])
+    expect send(edit irqs, message(1, 1)) == (:held, [])
     irqs.mask(message(1, 1))
-    expect release_device(edit irqs, 1) == []
+    expect unmask_device(edit irqs, 1) == []
     expect irqs.lookup(message(1, 1))?.status == :pending
     expect irqs.has_own_mask(message(1, 1)) == true
-    expect release(edit irqs, 1, 1) == [to(0, 65)]
+    expect unmask(edit irqs, message(1, 1)) == [to(0, 65)]
   })
 }
 
 test "a device's mask needs no entries, covers later ones, and outlasts them" {
   device: u32 = 4_294_967_295
-  expect 0 == with_table((edit irqs) => {
+  with_table((edit irqs) => {
     irqs.mask_device(device)
     expect irqs.size() == 0
-    expect send(edit irqs, device, 0) == (:fault, [])
+    expect send(edit irqs, message(device, 0)) == (:fault, [])
     irqs.add(message(device, 0), to(1, 70))
     expect irqs.lookup(message(device, 0))?.status == :masked
     expect irqs.has_own_mask(message(device, 0)) == false
-    expect send(edit irqs, device, 0) == (:held, [])
+    expect send(edit irqs, message(device, 0)) == (:held, [])
     expect irqs.remove(message(device, 0)) == Entry { target: to(1, 70), status: :pending }
     expect irqs.is_device_masked(device) and irqs.device_size(device) == 0
     irqs.add(message(device, 0), to(1, 70))
-    expect release_device(edit irqs, device) == []
-    expect send(edit irqs, device, 0) == (:delivered, [to(1, 70)])
+    expect unmask_device(edit irqs, device) == []
+    expect send(edit irqs, message(device, 0)) == (:delivered, [to(1, 70)])
     expect irqs.faults == 1
   })
 }
 
 test "a device is listed oldest first, and only removing an entry and adding it again moves it" {
-  expect 1 == with_table((edit irqs) => {
+  with_table(dropped_at_close: 1, (edit irqs) => {
     irqs.add(message(3, 9), to(0, 65))
     irqs.add(message(3, 2), to(0, 66))
     irqs.add(message(3, 4), to(0, 67), is_masked: true)
@@ -74,7 +74,7 @@ test "a device is listed oldest first, and only removing an entry and adding it 
     irqs.add(message(3, 9), to(1, 68))
     expect irqs.add(message(3, 2), to(0, 66)) fails _
     irqs.retarget(message(3, 2), to(5, 90))
-    expect send(edit irqs, 3, 4) == (:held, [])
+    expect send(edit irqs, message(3, 4)) == (:held, [])
     expect irqs.device_size(3) == 3
     expect list(irqs, 3) == [
       listed(2, to(5, 90), :unmasked),
@@ -83,33 +83,34 @@ test "a device is listed oldest first, and only removing an entry and adding it 
     ]
 
     expect not irqs.is_device_masked(8) and irqs.device_size(8) == 0 and list(irqs, 8) == []
-    expect release_device(edit irqs, 8) == [] and irqs.unplug(8) == 0
+    expect unmask_device(edit irqs, 8) == [] and irqs.unplug(8) == 0
     expect irqs.faults == 0
   })
 }
 
 test "unplugging drops one device's entries, mask and pending messages, and no other's" {
-  expect 1 == with_table((edit irqs) => {
+  with_table(dropped_at_close: 1, (edit irqs) => {
     irqs.add(message(1, 1), to(0, 65))
     irqs.add(message(1, 2), to(0, 66), is_masked: true)
     irqs.add(message(1, 3), to(0, 67))
     irqs.add(message(2, 1), to(1, 68))
     irqs.mask_device(1)
     irqs.mask_device(2)
-    expect send(edit irqs, 1, 1) == (:held, []) and send(edit irqs, 1, 2) == (:held, [])
-    expect send(edit irqs, 2, 1) == (:held, [])
+    expect send(edit irqs, message(1, 1)) == (:held, [])
+      and send(edit irqs, message(1, 2)) == (:held, [])
+    expect send(edit irqs, message(2, 1)) == (:held, [])
     expect irqs.unplug(1) == 2
     expect irqs.size() == 1 and not irqs.is_device_masked(1) and irqs.is_device_masked(2)
-    expect send(edit irqs, 1, 3) == (:fault, [])
+    expect send(edit irqs, message(1, 3)) == (:fault, [])
     irqs.add(message(1, 1), to(2, 69))
     expect irqs.lookup(message(1, 1))?.status == :unmasked
-    expect release_device(edit irqs, 1) == []
+    expect unmask_device(edit irqs, 1) == []
   })
 }
 
 // A link past the end of a list holds data that's stale, or 0, and an entry may have that data.
 test "the order survives any three removals, each followed by an add or not" {
-  expect 0 == with_table((edit irqs) => {
+  with_table((edit irqs) => {
     var order: List<u32> = [2, 0, 1]
     for data in order { irqs.add(message(1, data), to(0, data)) }
     for _ in 0..3 {
@@ -128,7 +129,7 @@ test "the order survives any three removals, each followed by an add or not" {
 
 test "a device is counted once, while it has entries or is masked" {
   last: u32 = 4_294_967_295
-  expect 0 == with_table((edit irqs) => {
+  with_table((edit irqs) => {
     expect irqs.device_count() == 0
     irqs.add(message(1, 7), to(0, 65))
     irqs.add(message(1, 8), to(0, 66))
@@ -139,19 +140,19 @@ test "a device is counted once, while it has entries or is masked" {
     expect irqs.device_count() == 2
     for data in [7, 8] { _ = irqs.remove(message(1, u32(data))) }
     expect irqs.device_count() == 2 and irqs.size() == 0
-    expect release_device(edit irqs, 1) == [] and irqs.device_count() == 1
+    expect unmask_device(edit irqs, 1) == [] and irqs.device_count() == 1
     expect irqs.unplug(last) == 0 and irqs.device_count() == 0
   })
 }
 
 test "a device isn't counted just because a call names it" {
-  expect 0 == with_table((edit irqs) => {
+  with_table((edit irqs) => {
     irqs.add(message(1, 7), to(0, 65))
     expect irqs.device_count() == 1
-    expect send(edit irqs, 2, 7) == (:fault, []) and irqs.device_count() == 1
+    expect send(edit irqs, message(2, 7)) == (:fault, []) and irqs.device_count() == 1
     expect irqs.retarget(message(3, 7), to(1, 66)) fails NoEntry { message: message(3, 7) }
     expect irqs.device_count() == 1
-    expect release_device(edit irqs, 4) == [] and irqs.device_count() == 1
+    expect unmask_device(edit irqs, 4) == [] and irqs.device_count() == 1
     expect irqs.unplug(5) == 0 and irqs.device_count() == 1
     expect list(irqs, 6) == [] and irqs.device_count() == 1
     expect irqs.add(message(1, 7), to(1, 66)) fails DuplicateEntry { message: message(1, 7) }
