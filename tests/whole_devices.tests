@@ -162,3 +162,24 @@ test "a device isn't counted just because a call names it" {
     expect irqs.remove(message(1, 9)) is not none and irqs.device_count() == 0
   })
 }
+
+test "a device leaves nothing behind, however it goes" {
+  with_table((edit irqs) => {
+    irqs.add(message(1, 1), to(0, 65))
+    irqs.mask_device(1)
+    expect irqs.device_count() == 1
+    match each(0..3) {
+      0 => _ = irqs.unplug(1)
+      1 => {
+        _ = irqs.remove(message(1, 1))
+        irqs.unmask_device(1, _ => {})
+      }
+      else => {
+        irqs.unmask_device(1, _ => {})
+        _ = irqs.remove(message(1, 1))
+      }
+    }
+
+    expect irqs.device_count() == 0
+  })
+}
