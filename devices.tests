@@ -1,6 +1,9 @@
-import ./hash_table { longest_run, replica }
+import ./hash_table { longest_run, placement }
 
 const secret: [u8; 16] = [7; 16]
+
+// Lets the tests of other modules read the private field.
+pub fn hash_table_of(devices: Devices) -> HashTable<Device> { devices.stored }
 
 test "a device is only stored while it isn't blank" {
   var devices = Devices.new(secret)
@@ -12,26 +15,13 @@ test "a device is only stored while it isn't blank" {
   expect devices.get(5).is_blank() and devices.stored.size == 0
 }
 
-pub fn stored_replica(devices: Devices) -> HashTable<Int> { replica(devices.stored) }
-
-// The order in which 32 numbers are stored, which is all that shows where they were placed.
-pub fn device_placement(take devices: Devices) -> List<u32> { placement(devices.stored) }
-
-fn placement(take stored: HashTable<Device>) -> List<u32> {
-  for number in 0..32 {
-    stored.insert(u64(number), Device { size: 1, oldest: u32(number) })
-  }
-
-  stored.into_values().map(device => device.oldest)
-}
-
 test "changing any one bit of the secret moves the devices, and never as it places the entries" {
-  var placements = Set<List<u32>>()
+  var placements = Set<List<u64>>()
   for bit in 0..128 {
     var given = secret
     given[bit / 8] ^= u8(1 << (bit % 8))
     placements.add(placement(Devices.new(given).stored))
-    placements.add(placement(HashTable.new(given)))
+    placements.add(placement(HashTable<Device>.new(given)))
   }
 
   expect placements.size == 256

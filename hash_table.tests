@@ -223,6 +223,13 @@ pub fn replica<V: Owned + Any>(real: HashTable<V>) -> HashTable<Int> {
   HashTable { secret: real.secret, slots, size: real.size }
 }
 
+// The order in which a new table would store 32 keys, which shows where it places them.
+pub fn placement<V: Owned + Any>(empty: HashTable<V>) -> List<u64> {
+  var numbers = replica(empty)
+  for key in 0..32 { numbers.insert(u64(key), 0) }
+  numbers.keys()
+}
+
 pub fn secret_of(numbers: HashTable<Int>) -> [u8; 16] { numbers.secret }
 
 pub fn home_of(numbers: HashTable<Int>, key: u64) -> Size { numbers.home(key) }
