@@ -102,6 +102,24 @@ test "after a refused change of data, each entry still delivers to its own targe
   })
 }
 
+test "two entries swap their data by way of unused data, and a held message stays with its entry" {
+  with_table((edit irqs) => {
+    irqs.add(message(1, 7), to(0, 64), is_masked: true)
+    irqs.add(message(1, 8), to(1, 66), is_masked: true)
+    expect send(edit irqs, message(1, 7)) == (:held, [])
+    irqs.change_data(message(1, 7), 99)
+    irqs.change_data(message(1, 8), 7)
+    irqs.change_data(message(1, 99), 8)
+    expect list(irqs, 1) == [
+      listed(8, to(0, 64), :pending, has_own_mask: true),
+      listed(7, to(1, 66), :masked, has_own_mask: true),
+    ]
+
+    expect unmask(edit irqs, message(1, 7)) == []
+    expect unmask(edit irqs, message(1, 8)) == [to(0, 64)]
+  })
+}
+
 test "data that another device has is allowed, and that device's entries stay" {
   with_table((edit irqs) => {
     irqs.add(message(1, 7), to(0, 65))

@@ -1,6 +1,6 @@
 // The calls that take one message, apart from change_data.
 import remap { DuplicateEntry, Entry, Message, NoEntry, Table, Target }
-import ./helpers { secret, send, unmask, with_table }
+import ./helpers { secret, send, to, unmask, with_table }
 
 const disk = Message { device: 0x0100, data: 1 }
 const network = Message { device: 0x0200, data: 1 }
@@ -25,6 +25,18 @@ test "a message that matches no entry is a fault, and goes nowhere" {
     expect send(edit irqs, Message { device: disk.data, data: disk.device }) == (:fault, [])
     expect irqs.lookup(network) is none
     expect irqs.faults == 3
+  })
+}
+
+test "a fault isn't held for an entry that's added later, and outlasts its device" {
+  zero = Message { device: 0, data: 0 }
+  with_table((edit irqs) => {
+    expect send(edit irqs, zero) == (:fault, [])
+    irqs.add(zero, to(2, 80), is_masked: true)
+    expect unmask(edit irqs, zero) == []
+    expect send(edit irqs, zero) == (:delivered, [to(2, 80)])
+    expect irqs.unplug(0) == 0 and irqs.faults == 1
+    expect send(edit irqs, zero) == (:fault, []) and irqs.faults == 2
   })
 }
 

@@ -1,5 +1,5 @@
 // The calls that take a device's number.
-import remap { DuplicateEntry, Entry, NoEntry }
+import remap { DuplicateEntry, Entry, NoEntry, Table }
 import ./helpers { list, listed, message, send, to, unmask, unmask_device, with_table }
 
 test "unmasking a device delivers what only its mask held, oldest first" {
@@ -182,4 +182,86 @@ test "a device leaves nothing behind, however it goes" {
 
     expect irqs.device_count() == 0
   })
+}
+
+test "unmasking a device delivers once for each entry, even if two have the same target" {
+  widest = to(4_294_967_295, 4_294_967_295)
+  with_table((edit irqs) => {
+    irqs.add(message(1, 7), widest)
+    irqs.add(message(1, 8), widest)
+    irqs.add(message(1, 9), to(0, 0))
+    irqs.mask_device(1)
+    for data in [9, 8, 7, 8] { expect send(edit irqs, message(1, u32(data))) == (:held, []) }
+    expect unmask_device(edit irqs, 1) == [widest, widest, to(0, 0)]
+  })
+}
+
+test "closing a table counts each pending entry once, whichever masks hold it" {
+  with_table(dropped_at_close: 3, (edit irqs) => {
+    irqs.mask_device(1)
+    irqs.add(message(1, 1), to(0, 65))
+    irqs.add(message(1, 2), to(0, 66), is_masked: true)
+    irqs.add(message(1, 3), to(0, 67))
+    irqs.add(message(2, 1), to(1, 68), is_masked: true)
+    for sent in [message(1, 1), message(1, 2), message(2, 1)] {
+      for _ in 0..2 { expect send(edit irqs, sent) == (:held, []) }
+    }
+  })
+}
+
+test "a device that's renumbered from its listing keeps its own masks, but no pending message" {
+  with_table((edit irqs) => {
+    irqs.add(message(1, 5), to(0, 65))
+    irqs.add(message(1, 3), to(1, 66), is_masked: true)
+    expect send(edit irqs, message(1, 3)) == (:held, [])
+    for entry in list(irqs, 1) {
+      irqs.add(message(2, entry.data), entry.target, is_masked: entry.has_own_mask)
+    }
+
+    expect irqs.device_count() == 2
+    expect irqs.unplug(1) == 1 and irqs.size() == 2 and irqs.device_count() == 1
+    expect list(irqs, 2)
+      == [listed(5, to(0, 65), :unmasked), listed(3, to(1, 66), :masked, has_own_mask: true)]
+    expect unmask(edit irqs, message(2, 3)) == []
+  })
+}
+
+test "a thousand masked devices each deliver or drop their own message" {
+  devices = List.filled_by(1000, n => u32(n))
+  with_table((edit irqs) => {
+    for device in devices {
+      irqs.mask_device(device)
+      irqs.add(message(device, 7), to(device, 64))
+      expect send(edit irqs, message(device, 7)) == (:held, [])
+    }
+
+    for device in devices {
+      if device % 2 == 0 {
+        expect unmask_device(edit irqs, device) == [to(device, 64)]
+      } else {
+        expect irqs.unplug(device) == 1
+      }
+    }
+
+    expect irqs.size() == 500 and irqs.device_count() == 500
+  })
+}
+
+// Masks device 1, adds its data from 99 down to 0, and sends each from 0 up to 99.
+fn hold_a_hundred(edit irqs: Table) {
+  irqs.mask_device(1)
+  for n in reverse 0..100 { irqs.add(message(1, u32(n)), to(0, u32(n))) }
+  for n in 0..100 { expect send(edit irqs, message(1, u32(n))) == (:held, []) }
+}
+
+test "tables with different secrets deliver in the same order, and share nothing" {
+  var one = Table.new([0; 16]), other = Table.new([255; 16])
+  hold_a_hundred(edit one) catch e { panic("{e}") }
+  hold_a_hundred(edit other) catch e { panic("{e}") }
+  oldest_first = List.filled_by(100, n => to(0, u32(99 - n)))
+  expect unmask_device(edit one, 1) == oldest_first
+  expect list(other, 1).count(entry => entry.status is :pending) == 100
+  expect unmask_device(edit other, 1) == oldest_first
+  expect one.close() == 0
+  expect other.close() == 0
 }
