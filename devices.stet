@@ -102,7 +102,7 @@ fn own_secret(table_secret: [u8; 16]) -> [u8; 16] {
 }
 
 // The claims are written in these terms. They call no code, for the reason that's given at key_of
-// in whole_devices.stet.
+// in claim_terms.stet.
 
 spec fn is_in_use(device: Device) -> Bool { device.size > 0 or device.is_masked }
 
