@@ -7,12 +7,24 @@ pub fn hash_table_of(devices: Devices) -> HashTable<Device> { devices.stored }
 
 test "a device is only stored while it isn't blank" {
   var devices = Devices.new(secret)
-  devices.put(5, Device { size: 1 })
-  devices.put(5, Device { size: 2 })
-  devices.update(5, Device { size: 3 })
+  devices.overwrite_or_insert(5, Device { size: 1 })
+  devices.overwrite_or_insert(5, Device { size: 2 })
+  devices.overwrite_or_forget(5, Device { size: 3 })
   expect devices.get(5).size == 3 and devices.stored.size == 1
-  devices.update(5, Device { size: 0, oldest: 9, newest: 9 })
+  devices.overwrite_or_forget(5, Device { size: 0, oldest: 9, newest: 9 })
   expect devices.get(5).is_blank() and devices.stored.size == 0
+}
+
+test "forgetting a device leaves the others, whether or not it was stored" {
+  var devices = Devices.new(secret)
+  for number in [5, 6] {
+    devices.overwrite_or_insert(u32(number), Device { is_masked: true })
+  }
+
+  for _ in 0..2 {
+    devices.forget(5)
+    expect devices.get(5).is_blank() and devices.get(6).is_masked and devices.count() == 1
+  }
 }
 
 test "changing any one bit of the secret moves the devices, and never as it places the entries" {
@@ -37,7 +49,7 @@ test "device numbers that were chosen to collide are spread out" {
 
   var longest = 0
   for colliding in numbers {
-    devices.put(colliding, Device { is_masked: true })
+    devices.overwrite_or_insert(colliding, Device { is_masked: true })
     longest = max(longest, longest_run(devices.stored))
   }
 
