@@ -61,8 +61,8 @@ spec fn StoredEntry.contents(self) -> Contents {
     has_own_mask: @has_own_mask,
     has_device_mask: @has_device_mask,
     is_pending: @pending is not none,
-    older: @older,
-    newer: @newer,
+    older: @links.older,
+    newer: @links.newer,
   }
 }
 
@@ -101,13 +101,17 @@ spec fn rank(order: [u32], data: u32) -> Int? {
 spec fn is_list(entries: HashTable<StoredEntry>, number: u32, device: Device) -> Bool {
   opaque
 
+  has_true_order(device) and every data: u32 {
+    is_in_place(contents(entries, Message { device: number, data }), device, data)
+  }
+}
+
+// Whether a device's order has no data twice, and agrees with its size and its ends.
+spec fn has_true_order(device: Device) -> Bool {
   order = device.order
   order.size == device.size
     and (order.size == 0 or (order[0] == device.oldest and order[order.size - 1] == device.newest))
     and every at in 0..order.size { rank(order, order[at]) == at }
-    and every data: u32 {
-      is_in_place(contents(entries, Message { device: number, data }), device, data)
-    }
 }
 
 spec fn is_in_place(found: Contents?, device: Device, data: u32) -> Bool {

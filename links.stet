@@ -1,6 +1,10 @@
 // Keeps each device's entries in a doubly linked list, as they come, go and change their data.
 part of remap
 
+// The data of an entry's neighbors. A link past either end of the list means nothing, and isn't an
+// optional because that would make every slot 8 bytes larger.
+data Links { older: u32 = 0, newer: u32 = 0 }
+
 // The panics that say this are proved to be out of reach.
 const broken_link = "a device's list has an entry that isn't stored"
 
@@ -22,7 +26,7 @@ fn link(edit entries: HashTable<StoredEntry>, edit device: Device, message: Mess
   } else {
     edit neighbor =
       entries.get(Message { ..message, data: device.newest }.key()) else panic(broken_link)
-    neighbor.newer = message.data
+    neighbor.links.newer = message.data
     prove entries.layout() == (old entries).layout()
   }
 
@@ -31,53 +35,110 @@ fn link(edit entries: HashTable<StoredEntry>, edit device: Device, message: Mess
   device.order = proof_only(device.order + [message.data])
 }
 
-// Mends a device's list where an entry was, between its two neighbors. They're linked to the data
-// that replaces it, or if there's none, to each other.
-fn relink(
+// Links the two neighbors of an entry that has just left the table to each other.
+fn unlink(
   edit entries: HashTable<StoredEntry>,
-  edit device: Device,
+  edit devices: Devices,
   message: Message,
-  older: u32,
-  newer: u32,
-  replacement: u32?,
+  gone: StoredEntry,
 ) {
-  proved require entries.is_valid() and device.size > 0
-  proved require message.data == device.oldest
-    or contents(entries, Message { ..message, data: older }) is not none
-  proved require message.data == device.newest
-    or contents(entries, Message { ..message, data: newer }) is not none
+  spec was = (old devices).record(message.device)
+
+  proved require entries.is_valid() and has_gap(entries, devices, message, gone.contents())
 
   claim never panics
 
-  claim has_same_shape(entries, old entries)
-    and is_relinked(device, old device, message.data, older, newer, replacement)
+  claim has_same_shape(entries, old entries) and are_lists(entries, devices)
   claim every other: Message {
-    found = contents(old entries, other)
+    is_alike(contents(entries, other), contents(old entries, other))
+  }
+
+  claim is_reordered(devices, old devices, message.device, without(was.order, message.data))
+
+  var device = devices.get(message.device)
+  redirect(edit entries, edit device, message, gone.links, to: gone.links)
+  device.size -= 1
+  device.order = proof_only(without(device.order, message.data))
+  devices.overwrite_or_forget(message.device, device)
+}
+
+// Stores an entry that has just left the table under new data, between the same two neighbors.
+fn relink(
+  edit entries: HashTable<StoredEntry>,
+  edit devices: Devices,
+  message: Message,
+  take stored: StoredEntry,
+  data: u32,
+) {
+  spec was = (old devices).record(message.device)
+  spec changed = Message { ..message, data }
+
+  proved require entries.is_valid() and has_gap(entries, devices, message, stored.contents())
+  proved require data != message.data and contents(entries, Message { ..message, data }) is none
+
+  claim never panics
+
+  claim entries.is_valid() and entries.size == old entries.size + 1 and are_lists(entries, devices)
+  claim descends_from(entries.current_secret(), (old entries).current_secret())
+  claim contents(entries, changed) == (old stored).contents()
+  claim every other: Message {
+    other == changed or is_alike(contents(entries, other), contents(old entries, other))
+  }
+
+  claim is_reordered(devices, old devices, message.device, replaced(was.order, message.data, data))
+
+  var device = devices.get(message.device)
+  proof keeping_ranks(device, message.data, data)
+  redirect(edit entries, edit device, message, stored.links, to: Links { older: data, newer: data })
+  spec redirected = entries
+  entries.insert(Message { ..message, data }.key(), stored)
+  proof changing_one(redirected, entries, changed)
+  device.order = proof_only(replaced(device.order, message.data, data))
+
+  // Without this step, the proof takes a hundred times as long.
+  prove is_list(entries, message.device, device)
+  devices.overwrite_or_forget(message.device, device)
+}
+
+// Changes the two links that lead to an entry that's gone. The one from its older neighbor, or from
+// that end of the list, becomes `to.newer`, and the one from the other side becomes `to.older`.
+fn redirect(
+  edit entries: HashTable<StoredEntry>,
+  edit device: Device,
+  message: Message,
+  neighbors: Links,
+  to: Links,
+) {
+  proved require entries.is_valid()
+  proved require message.data == device.oldest
+    or contents(entries, Message { ..message, data: neighbors.older }) is not none
+  proved require message.data == device.newest
+    or contents(entries, Message { ..message, data: neighbors.newer }) is not none
+
+  claim never panics
+
+  claim has_same_shape(entries, old entries) and is_redirected(device, old device, message.data, to)
+  claim every other: Message {
     contents(entries, other)
-      == after_relink(found, other, old device, message, older, newer, replacement)
+      == after_redirect(contents(old entries, other), other, old device, message, neighbors, to)
   }
 
   if message.data == device.oldest {
-    device.oldest = replacement else newer
+    device.oldest = to.newer
   } else {
-    edit neighbor = entries.get(Message { ..message, data: older }.key()) else panic(broken_link)
-    neighbor.newer = replacement else newer
+    edit older =
+      entries.get(Message { ..message, data: neighbors.older }.key()) else panic(broken_link)
+    older.links.newer = to.newer
     prove entries.layout() == (old entries).layout()
   }
 
   spec earlier = entries
   if message.data == device.newest {
-    device.newest = replacement else older
+    device.newest = to.older
   } else {
-    edit neighbor = entries.get(Message { ..message, data: newer }.key()) else panic(broken_link)
-    neighbor.older = replacement else older
+    edit newer =
+      entries.get(Message { ..message, data: neighbors.newer }.key()) else panic(broken_link)
+    newer.links.older = to.older
     prove entries.layout() == earlier.layout()
-  }
-
-  if replacement is some(data) {
-    device.order = proof_only(replaced(device.order, message.data, data))
-  } else {
-    device.size -= 1
-    device.order = proof_only(without(device.order, message.data))
   }
 }
