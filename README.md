@@ -191,8 +191,8 @@ handle that holds a `Table`. That build is refused with `not-yours`, because a t
 that must be finished, and a handle may only hold those if they're the project's own.
 
 To get round that, copy the source in as your project's own modules, in place of `stet add`. Put
-remap.stet, whole_devices.stet, links.stet, claim_terms.stet, devices.stet, hash_table.stet and
-proofs/ in one folder, and import it by its path, as in `import ./remap/remap`. Then put the table in a `pub unique type` of your own,
+remap.stet, whole_devices.stet, links.stet, claim_terms.stet, devices.stet, hash_table.stet,
+secrets.stet and proofs/ in one folder, and import it by its path, as in `import ./remap/remap`. Then put the table in a `pub unique type` of your own,
 export its methods, including one that closes it, and build with `--lib c`. `--lib rust` and
 `--lib python` refuse such a handle even then, so those languages have to go through C.
 

@@ -1,17 +1,12 @@
 // A hash table with 64-bit keys that an attacker may choose. It uses open addressing with linear
 // probing, so most lookups read one cache line. A chain is a run of slots that are all in use, and
-// a lookup never goes past the end of one.
-part proofs/hash_table
+// a lookup never goes past the end of one. secrets.stet says how chains are kept short.
+part secrets, proofs/hash_table
 
 import sha256
 import siphash
 
 const first_capacity = 8
-
-// An attacker who can time lookups may find colliding keys without knowing the secret. So a chain
-// that grows past this many slots makes the table change its secret. Chance almost never makes one:
-// even in a table that's due to grow, the odds are under 1 in 10^13 for each slot.
-const max_chain = 48
 
 type Slot<V: Owned + Any> { key: u64, value: V? }
 
@@ -40,7 +35,7 @@ pub fn HashTable.insert(edit self, key: u64, take value: V) {
 
   claim @is_valid() and @size == old @size + 1
   claim identical(@value_of(key), some(old value)) and @agrees_except(key, old self)
-  claim descends_from(@secret, old @secret) and @mixes_keys_into(old @secret)
+  claim @mixes_keys_into(old @secret)
 
   spec before = @layout()
   if 4 * @size >= @slots.size {
@@ -231,39 +226,6 @@ fn HashTable.longest_chain(self) -> Size {
   longest
 }
 
-// Every key, in the order of the slots.
-fn HashTable.keys(self) -> List<u64> {
-  claim every key: u64 { result.has(key) == (@value_of(key) is not none) }
-
-  var keys = List<u64>()
-  keys.reserve(@size)
-  for slot in @slots {
-    if slot.value is not none { keys.push(slot.key) }
-  }
-
-  keys
-}
-
-// Places every key again under a new secret, so that the collisions found so far are of no use.
-fn HashTable.scatter(edit self) {
-  proved require @is_consistent()
-
-  claim @is_valid() and @agrees_with(old self)
-  claim descends_from(@secret, old @secret) and @mixes_keys_into(old @secret)
-
-  spec keys = @keys()
-  keys_digest = digest(@keys())
-  spec var changes = 0
-  while @longest_chain() > max_chain {
-    invariant changes >= 0
-      and @secret == secret_after(old @secret, Changes { keys, count: changes })
-
-    @secret = next_secret(@secret, keys_digest)
-    spec changes += 1
-    @rehash(@slots.size)
-  }
-}
-
 fn HashTable.rehash(edit self, capacity: Size) {
   spec before = (old self).layout()
 
@@ -292,36 +254,6 @@ fn HashTable.rehash(edit self, capacity: Size) {
 // This isn't generic, so SipHash has one caller however many kinds of table there are. It's then
 // compiled for a key of just 8 bytes, which makes a delivery faster.
 fn hash_key(secret: [u8; 16], key: u64) -> u64 { siphash.siphash13(secret, key, []) }
-
-// This has to hold up against an attacker who knows the secret. SipHash isn't made for that, and
-// nor is a sum of hashes, in which some keys can be chosen to cancel the rest.
-fn digest(keys: [u64]) -> [u8; 32] {
-  claim result == sha256.sha256_of(bytes_of(keys))
-
-  var hash = sha256.Sha256.new()
-  for at, key in keys {
-    invariant hash.has_input(bytes_of(keys[..at]))
-
-    hash.add(key.le_bytes())
-  }
-
-  hash.digest()
-}
-
-// Derives a secret that can't be predicted without the old one, so the table needs no random
-// source. An attacker who has the old one still can't add keys that collide under the new one
-// beforehand, since adding them changes it.
-fn next_secret(secret: [u8; 16], keys_digest: [u8]) -> [u8; 16] {
-  require keys_digest.size == 32
-
-  claim result.load_le64(0) == siphash.siphash_spec(secret, keys_digest[..16], 2, 4)
-  claim result.load_le64(8) == siphash.siphash_spec(secret, keys_digest[16..], 2, 4)
-
-  var next = [u8(0); 16]
-  next.store_le64(0, siphash.siphash(secret, keys_digest[..16]))
-  next.store_le64(8, siphash.siphash(secret, keys_digest[16..]))
-  next
-}
 
 fn vacant_slots<V: Owned + Any>(count: Size) -> List<Slot<V>> {
   claim result.size == count and every slot in result { slot.value is none }
@@ -358,40 +290,6 @@ pub spec fn HashTable.agrees_except(self, key: u64, earlier: HashTable<V>) -> Bo
   every other: u64 {
     other == key or identical(@value_of(other), earlier.value_of(other))
   }
-}
-
-pub spec fn HashTable.current_secret(self) -> [u8; 16] { @secret }
-
-spec data Changes { keys: List<u64>, count: Int }
-
-spec fn secret_after(first: [u8; 16], changes: Changes) -> [u8; 16] {
-  decreases changes.count
-
-  if changes.count <= 0 { return first }
-  next_secret(
-    secret_after(first, Changes { ..changes, count: changes.count - 1 }),
-    sha256.sha256_of(bytes_of(changes.keys)),
-  )
-}
-
-// Whether a secret is the first one, or comes from it by next_secret alone.
-pub spec fn descends_from(secret: [u8; 16], first: [u8; 16]) -> Bool {
-  secret == first or any changes: Changes { secret == secret_after(first, changes) }
-}
-
-// Whether the secret is still the first one, or comes from it and all the keys that are now held.
-spec fn HashTable.mixes_keys_into(self, first: [u8; 16]) -> Bool {
-  @secret == first or any changes: Changes {
-    @secret == secret_after(first, changes)
-      and every key: u64 { changes.keys.has(key) == (@value_of(key) is not none) }
-  }
-}
-
-spec fn bytes_of(keys: [u64]) -> [u8] {
-  claim result.size == 8 * keys.size
-
-  last = keys.last() else return []
-  bytes_of(keys[..keys.size - 1]) + last.le_bytes()
 }
 
 spec fn home_slot(secret: [u8; 16], key: u64, capacity: Int) -> Int {
