@@ -8,6 +8,13 @@ const calls = 4_000_000
 // Each device has 2,048 messages, which is the most that MSI-X allows.
 fn message(n: Int) -> Message { Message { device: u32(n >> 11), data: u32(n & 2047) } }
 
+// Each entry's vector is its number, so that a wrong answer shows.
+fn fill(edit irqs: Table, size: Int) {
+  for n in 0..size {
+    irqs.add(message(n), Target { destination: 0, vector: u32(n) })
+  }
+}
+
 // Does some work, and returns the time that each of its calls took.
 fn time<E>(name: Str, count: Int, work: fn() fails E) -> Text fails E {
   start = Clock.monotonic()
@@ -19,12 +26,7 @@ fn time<E>(name: Str, count: Int, work: fn() fails E) -> Text fails E {
 fn measure(edit irqs: Table, size: Int) {
   var rng = random.new(1), delivered = 0, strays = 0
   picks = List.filled_by(calls, _ => rng.below(size))
-  add = time("add", size, () => {
-    for n in 0..size {
-      irqs.add(message(n), Target { destination: 0, vector: u32(n) })
-    }
-  })
-
+  add = time("add", size, () => fill(edit irqs, size))
   deliver = time("deliver", calls, () => {
     for n in picks {
       _ = irqs.receive(message(n), target => { delivered += target.vector })
@@ -57,10 +59,7 @@ fn measure(edit irqs: Table, size: Int) {
 }
 
 fn measure_changes(edit irqs: Table, size: Int) {
-  for n in 0..size {
-    irqs.add(message(n), Target { destination: 0, vector: u32(n) })
-  }
-
+  fill(edit irqs, size)
   change = time("change_data", size, () => {
     for n in 0..size { irqs.change_data(message(n), message(n).data + 2048) }
   })
@@ -76,10 +75,7 @@ fn measure_changes(edit irqs: Table, size: Int) {
 // The calls on a whole device are timed for each entry that they go through.
 fn measure_devices(edit irqs: Table, size: Int) {
   devices = size.ceil_div(2048)
-  for n in 0..size {
-    irqs.add(message(n), Target { destination: 0, vector: u32(n) })
-  }
-
+  fill(edit irqs, size)
   var listed = 0, delivered = 0, dropped = 0
   mask = time("mask", size, () => {
     for device in 0..devices { irqs.mask_device(u32(device)) }
@@ -127,7 +123,7 @@ fn longest_add(edit irqs: Table, messages: [Message]) -> Text {
 // million.
 fn measure_pauses(edit irqs: Table, secret: [u8; 16]) {
   size = 1 << 20
-  _ = longest_add(edit irqs, List.filled_by(size - 64, n => message(n)))
+  fill(edit irqs, size - 64)
 
   // These start their searches in the first 24 slots, so they make a chain of over 48.
   var colliding = List<Message>(), data: u32 = 0

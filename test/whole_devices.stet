@@ -1,6 +1,10 @@
-// Checks that a call on a device doesn't slow down with the table's size, and that adding,
-// changing or removing an entry doesn't slow down with its device's. The time limits are the
-// tickets'.
+// Runs the calls on a device at full size, and checks that:
+// - a call on a device doesn't slow down with the table's size
+// - adding, changing or removing an entry doesn't slow down with its device's size
+// - a device with a million entries is listed and unmasked in order, and unplugged in full
+// - the count of devices is right as a million of them come and go
+//
+// The time limits are loose. They only have to catch a call that goes through every entry.
 import random
 import remap { Message, Table, Target }
 
