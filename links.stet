@@ -60,6 +60,7 @@ fn unlink(
   device.size -= 1
   device.order = proof_only(without(device.order, message.data))
   devices.overwrite_or_forget(message.device, device)
+  proof changing_a_device(old entries, entries, old devices, devices, message.device)
 }
 
 // Stores an entry that has just left the table under new data, between the same two neighbors.
@@ -95,9 +96,11 @@ fn relink(
   proof changing_one(redirected, entries, changed)
   device.order = proof_only(replaced(device.order, message.data, data))
 
-  // Without this step, the proof takes a hundred times as long.
+  // These two steps keep the proof quick, and each importer makes it again.
+  prove has_true_order(device) and is_in_place(contents(entries, changed), device, data)
   prove is_list(entries, message.device, device)
   devices.overwrite_or_forget(message.device, device)
+  proof changing_a_device(old entries, entries, old devices, devices, message.device)
 }
 
 // Changes the two links that lead to an entry that's gone. The one from its older neighbor, or from

@@ -20,6 +20,12 @@ proof fn changing_one(
   }
 }
 
+spec fn are_lists_except(entries: HashTable<StoredEntry>, devices: Devices, number: u32) -> Bool {
+  every other: u32 {
+    other == number or is_list(entries, other, devices.record(other))
+  }
+}
+
 // A change to one device leaves the others' lists alone.
 proof fn changing_a_device(
   before: HashTable<StoredEntry>,
@@ -28,7 +34,8 @@ proof fn changing_a_device(
   devices_after: Devices,
   number: u32,
 ) {
-  require are_lists(before, devices_before) and devices_after.agrees_except(number, devices_before)
+  require are_lists_except(before, devices_before, number)
+  require devices_after.agrees_except(number, devices_before)
   require every other: Message {
     other.device == number or contents(after, other) == contents(before, other)
   }
@@ -126,9 +133,7 @@ spec fn has_gap(
       data == message.data
         or is_in_place(contents(entries, Message { ..message, data }), device, data)
     }
-    and every number: u32 {
-      number == message.device or is_list(entries, number, devices.record(number))
-    }
+    and are_lists_except(entries, devices, message.device)
 }
 
 proof fn opening_a_gap(
